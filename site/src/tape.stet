@@ -1,0 +1,134 @@
+// The loop of tape that is the pet's whole memory. Only this file can change a Tape.
+import json { Json }
+import ./activity { Activity }
+
+pub const length = 36
+
+pub type Position = Int where 0 <= it < length
+
+// One moment on the tape. Moments are numbered as they're recorded, so a higher number is later.
+pub data Memory { activity: Activity, number: Int, is_protected: Bool = false }
+pub Memory is Json
+
+// The moments from `first` to `last`, including both.
+pub data Stretch { first: Position, last: Position } where first <= last
+
+pub fn Stretch.size(self) -> Int { @last - @first + 1 }
+
+pub fn Stretch.has(self, position: Int) -> Bool { @first <= position <= @last }
+
+// The head is just before `moments[head]`, and the last moment is joined to the first.
+pub type Tape {
+  pub readonly moments: List<Memory>,
+  pub readonly head: Position,
+  pub readonly latest_number: Int,
+}
+  // The tape always holds the same number of moments.
+  claim @moments.size == length
+  // No two moments were recorded at once, so "the latest" always means one of them.
+  claim every i in 0..length {
+    every j in 0..length { i == j or @moments[i].number != @moments[j].number }
+  }
+  claim every memory in @moments { memory.number <= @latest_number }
+
+pub Tape is Json
+
+// A tape of nothing but daydreams, which are numbered up to 0.
+pub fn Tape.blank() -> Tape {
+  moments = List.filled_by(length, i => Memory { activity: :daydream, number: i + 1 - length })
+  Tape { moments, head: 0, latest_number: 0 }
+}
+
+// The position that is `steps` further round the loop. A negative number goes back.
+pub fn along(position: Position, steps: Int) -> Position {
+  claim (result - position - steps) % length == 0
+
+  (position + steps.floor_mod(length)) % length
+}
+
+// How many steps forward it takes to get from one position to another.
+pub fn distance(from: Position, to: Position) -> Position {
+  claim along(from, result) == to
+
+  if to >= from { to - from } else { to - from + length }
+}
+
+// Where the next moment will go, which is the first unprotected place that the head comes to.
+pub fn Tape.next_free(self) -> Position? {
+  claim (result is none) == @moments.all(memory => memory.is_protected)
+  claim if result is some(free) {
+    not @moments[free].is_protected and every i in 0..length {
+      @moments[i].is_protected or distance(@head, free) <= distance(@head, i)
+    }
+  }
+
+  for i in @head..length {
+    if not @moments[i].is_protected { return i }
+  }
+
+  for i in 0..@head {
+    if not @moments[i].is_protected { return i }
+  }
+
+  none
+}
+
+// Whether every moment that was protected is still there, in its place and still protected.
+pub spec fn keeps_protected(before: Tape, after: Tape) -> Bool {
+  every i in 0..length {
+    if before.moments[i].is_protected { after.moments[i] == before.moments[i] }
+  }
+}
+
+// Records over one moment, and returns where. If the whole tape is protected, nothing is recorded.
+pub fn Tape.record(edit self, activity: Activity) -> ignorable Position? {
+  // A protected stretch is never recorded over.
+  claim keeps_protected(old self, self)
+  claim result == (old self).next_free()
+  claim if result is none { identical(self, old self) }
+  claim if result is some(place) {
+    @moments[place] == Memory { activity, number: @latest_number }
+      and @latest_number == old @latest_number + 1
+      and @head == along(place, 1)
+      and every i in 0..length { i == place or @moments[i] == (old @moments)[i] }
+  }
+
+  place = try @next_free()
+  @latest_number += 1
+  @moments[place] = Memory { activity, number: @latest_number }
+  @head = along(place, 1)
+  place
+}
+
+// The places that the next `count` moments will be recorded over.
+pub fn Tape.at_risk(self, count: Int) -> List<Position> {
+  var future = copy self, places = List<Position>()
+  for _ in 0..count {
+    place = future.record(:daydream) else break
+    if not places.has(place) { places.push(place) }
+  }
+
+  places
+}
+
+pub fn Tape.wind(edit self, steps: Int) {
+  // Winding changes no memory.
+  claim identical(@moments, old @moments)
+  claim @head == along(old @head, steps)
+
+  @head = along(@head, steps)
+}
+
+pub fn Tape.set_protected(edit self, stretch: Stretch, is_protected: Bool) {
+  claim every i, was in old @moments {
+    @moments[i] == if stretch.has(i) { Memory { ..was, is_protected } } else { was }
+  }
+
+  claim @head == old @head
+
+  for i in stretch.first..=stretch.last { @moments[i].is_protected = is_protected }
+}
+
+pub fn Tape.is_protected(self, stretch: Stretch) -> Bool {
+  @moments[stretch.first..stretch.last + 1].all(memory => memory.is_protected)
+}
