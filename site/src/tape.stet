@@ -6,6 +6,9 @@ pub const length = 36
 
 pub type Position = Int where 0 <= it < length
 
+// A gap is just before the moment that has the same number, and the last gap follows them all.
+pub type Gap = Int where 0 <= it <= length
+
 // One moment on the tape. Moments are numbered as they're recorded, so a higher number is later.
 pub data Memory { activity: Activity, number: Int, is_protected: Bool = false }
 pub Memory is Json
@@ -131,4 +134,58 @@ pub fn Tape.set_protected(edit self, stretch: Stretch, is_protected: Bool) {
 
 pub fn Tape.is_protected(self, stretch: Stretch) -> Bool {
   @moments[stretch.first..stretch.last + 1].all(memory => memory.is_protected)
+}
+
+// Whether putting the stretch in at this gap would move it. Its own edges and its inside don't.
+pub fn Stretch.can_go_to(self, gap: Gap) -> Bool { gap < @first or gap > @last + 1 }
+
+// Where the stretch will be once it has been spliced in at the gap.
+pub fn Stretch.moved_to(self, gap: Gap) -> Stretch {
+  if gap < @first { return Stretch { first: gap, last: gap + @size() - 1 } }
+  if gap > @last + 1 { return Stretch { first: gap - @size(), last: gap - 1 } }
+  self
+}
+
+// Cuts out a stretch, closes the hole, and joins the stretch in at the gap.
+pub fn Tape.splice(edit self, stretch: Stretch, gap: Gap) {
+  // Splicing only rearranges the moments. None is lost, copied, changed or unprotected.
+  claim is_permutation(@moments, old @moments)
+
+  // The stretch arrives whole, and the rest stay in their order.
+  spec landed = stretch.moved_to(gap)
+  claim @moments[landed.first..landed.last + 1] == (old @moments)[stretch.first..stretch.last + 1]
+  claim without(@moments, landed) == without(old @moments, stretch)
+
+  // The head stays in front of the same moment, unless that's one of those that were cut out.
+  claim stretch.has(old @head) or @moments[@head] == (old @moments)[old @head]
+
+  if not stretch.can_go_to(gap) { return }
+
+  // Either way, two neighboring pieces of tape trade places.
+  (start, middle, end) = if gap < stretch.first {
+    (gap, stretch.first, stretch.last + 1)
+  } else {
+    (stretch.first, stretch.last + 1, gap)
+  }
+
+  waiting = if stretch.has(@head) { along(stretch.last, 1) } else { @head }
+  @moments = @moments[..start] + @moments[middle..end] + @moments[start..middle] + @moments[end..]
+  @head = if start <= waiting < middle {
+    waiting + (end - middle)
+  } else if middle <= waiting < end {
+    waiting - (middle - start)
+  } else {
+    waiting
+  }
+}
+
+spec fn without(moments: [Memory], stretch: Stretch) -> [Memory] {
+  require moments.size == length
+
+  moments[..stretch.first] + moments[stretch.last + 1..]
+}
+
+// Whether this moment and the next on the tape were not lived one after the other.
+pub fn Tape.has_join_after(self, position: Position) -> Bool {
+  @moments[along(position, 1)].number - 1 != @moments[position].number
 }

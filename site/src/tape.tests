@@ -54,3 +54,40 @@ test "the only free place is used again and again" {
   tape.record(:nap)
   expect letters_of(tape) == "ng" and tape.at_risk(12) == [0]
 }
+
+test "a stretch can be spliced in earlier or later" {
+  var tape = tape_of("mgdsbn")
+  tape.splice(Stretch { first: 3, last: 4 }, 1)
+  expect letters_of(tape) == "msbgdn"
+  tape.splice(Stretch { first: 0, last: 1 }, 5)
+  expect letters_of(tape) == "bgdmsn"
+}
+
+test "splicing a stretch onto itself changes nothing" (gap: Gap) {
+  var tape = tape_of("mgdsbn")
+  tape.splice(Stretch { first: 1, last: 3 }, gap)
+  expect (tape == tape_of("mgdsbn")) == (1 <= gap <= 4)
+}
+
+test "protection goes with a stretch that's spliced" {
+  var tape = tape_of("mgd")
+  tape.set_protected(Stretch { first: 2, last: 2 }, true)
+  tape.splice(Stretch { first: 2, last: 2 }, 0)
+  tape.wind(-3)
+  tape.record(:fright)
+  expect letters_of(tape) == "dfg"
+}
+
+test "when the moment at the head is cut out, the head waits at the one after it" {
+  var tape = tape_of("mgdsb")
+  tape.wind(-3)
+  tape.splice(Stretch { first: 2, last: 2 }, 0)
+  tape.record(:fright)
+  expect letters_of(tape) == "dmgfb"
+}
+
+test "a splice leaves a join at each cut" {
+  var tape = tape_of("mgdsbn")
+  tape.splice(Stretch { first: 3, last: 4 }, 1)
+  expect [0, 1, 2, 3, 4].filter(position => tape.has_join_after(position)) == [0, 2, 4]
+}
