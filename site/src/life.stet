@@ -1,0 +1,91 @@
+// The pet's days. A Life is everything that's saved between visits.
+import json { Json }
+import ./activity { Activity }
+import ./recall { Run }
+import ./tape { Position, Tape, keeps_protected }
+import ./turn { moments_per_turn }
+
+pub const turns_per_day = 4
+pub const moments_per_day = turns_per_day * moments_per_turn
+
+// The pet arrives with two ordinary days on its tape, and room for one more.
+const first_memories: List<Activity> = [
+  :meal, :game, :bath, :cuddle, :nap, :song, :dance, :game, :meal, :cuddle, :fright, :cuddle,
+  :song, :nap, :game, :bath, :meal, :song, :dance, :cuddle, :game, :meal, :cuddle, :nap,
+]
+
+pub type Cause = owner | thunder | itself
+pub Cause is Json
+
+// A line of the owner's diary, which the pet never reads.
+pub data Entry { activity: Activity, cause: Cause }
+pub Entry is Json
+
+pub type Life {
+  pub name: Text,
+  pub tape: Tape,
+  pub readonly day: Int,
+  pub readonly diary: List<Entry>,
+}
+
+pub Life is Json
+
+// One moment as it was lived, with what the page needs to act it out.
+pub data Beat { entry: Entry, run: Run?, place: Position?, before: Life, after: Life }
+
+pub fn Life.new() -> Life {
+  var tape = Tape.blank()
+  for activity in first_memories { tape.record(activity) }
+  Life { name: "Miso", tape, day: 1, diary: [] }
+}
+
+pub fn Life.is_night(self) -> Bool { @diary.size >= moments_per_day }
+
+// Every third day, starting with the second, thunder takes the last turn.
+pub fn is_stormy(day: Int) -> Bool { day % 3 == 2 }
+
+// How many moments will be recorded before the next night.
+pub fn Life.moments_to_come(self) -> Int {
+  if @is_night() { moments_per_day } else { moments_per_day - @diary.size }
+}
+
+// Lives a turn that starts with the owner's offer, or with the pet's own choice if there's none.
+pub fn Life.play(edit self, offer: Activity?) -> List<Beat> {
+  // Nothing that happens in a day, even a storm, records over a protected moment.
+  claim keeps_protected(old @tape, @tape)
+  claim result.is_empty() == (old self).is_night()
+  claim if result.is_empty() { identical(self, old self) }
+
+  if @is_night() { return [] }
+  var beats = @take_turn(offer, if offer is none { :itself } else { :owner })
+  if is_stormy(@day) and @diary.size == moments_per_day - moments_per_turn {
+    beats.append(@take_turn(:fright, :thunder))
+  }
+
+  beats
+}
+
+fn Life.take_turn(edit self, opening: Activity?, cause: Cause) -> List<Beat> {
+  claim keeps_protected(old @tape, @tape)
+  claim result.size == moments_per_turn
+
+  var beats = List<Beat>()
+  steps = turn.play_out(@tape, opening)
+  for i, step in steps {
+    before = copy self
+    entry = Entry { activity: step.activity, cause: if i == 0 { cause } else { :itself } }
+    @tape = step.tape
+    @diary.push(entry)
+    beats.push(Beat { entry, run: step.run, place: step.place, before, after: self })
+  }
+
+  beats
+}
+
+pub fn Life.wake(edit self) {
+  claim identical(@tape, old @tape)
+
+  if not @is_night() { return }
+  @day += 1
+  @diary = []
+}

@@ -1,0 +1,71 @@
+import json
+import ./spelling { letters_of, spell }
+import ./tape { Gap, Stretch }
+
+fn diary_of(life: Life) -> Text { spell(life.diary.map(entry => entry.activity)) }
+
+fn finish_day(edit life: Life) {
+  while not life.is_night() { _ = life.play(none) }
+}
+
+test "the pet follows an offer with two moments of its own" {
+  var life = Life()
+  beats = life.play(:dance)
+  expect diary_of(life) == "dcg"
+  expect life.diary.map(entry => entry.cause) == [:owner, :itself, :itself]
+  expect beats.map(beat => beat.place) == [some(24), some(25), some(26)]
+  expect letters_of(life.tape) == "mgbcnsdgmcfcsngbmsdcgmcn" + "dcg"
+}
+
+test "left alone, it replays its past" {
+  var life = Life()
+  finish_day(edit life)
+  expect diary_of(life) == "sdgmcfcsngbm"
+  expect life.diary.all(entry => entry.cause == :itself)
+}
+
+test "night comes after four turns, and lasts until it's woken" {
+  var life = Life()
+  life.wake()
+  for _ in 0..3 { _ = life.play(:meal) }
+  expect life.day == 1 and not life.is_night() and life.moments_to_come() == 3
+  _ = life.play(:meal)
+  expect life.is_night() and life.play(:meal).is_empty() and life.moments_to_come() == 12
+  life.wake()
+  life.wake()
+  expect life.day == 2 and life.diary.is_empty()
+}
+
+test "thunder takes the last turn of days 2, 5 and 8" {
+  var life = Life(), storms = List<Int>()
+  for _ in 0..9 {
+    finish_day(edit life)
+    expect life.diary.size == 12
+    if life.diary[9] == Entry { activity: :fright, cause: :thunder } { storms.push(life.day) }
+    life.wake()
+  }
+
+  expect storms == [2, 5, 8]
+}
+
+type Move = play(Activity?) | wake | wind(i8) | protect(Stretch) | splice(Stretch, Gap)
+
+test "whatever its owner does, what's protected survives, and the life can be saved" (
+  moves: [Move],
+) {
+  var life = Life()
+  for move in moves {
+    treasures = life.tape.moments.filter(memory => memory.is_protected)
+    match move {
+      :play(offer) => _ = life.play(offer)
+      :wake => life.wake()
+      :wind(steps) => life.tape.wind(steps)
+      :protect(stretch) => life.tape.set_protected(stretch, true)
+      :splice(stretch, gap) => life.tape.splice(stretch, gap)
+    }
+
+    expect life.tape.moments.size == 36 and treasures.all(memory => life.tape.moments.has(memory))
+  }
+
+  expect json.try_decode<Life>(json.encode(life)) == life
+}
