@@ -1,0 +1,34 @@
+.cassette { position: relative; container-type: inline-size; user-select: none }
+.cassette > svg { display: block; width: 100%; filter: drop-shadow(0 12px 14px rgb(30 20 20 / 0.25)) }
+
+.plastic { fill: #23767c }
+.shell-edge { fill: #14494f }
+.ridge { fill: #1b6168; stroke: #14494f; stroke-width: 3 }
+.hole { fill: #17262c }
+.screw circle { fill: #b9c7c6 }
+.screw path { stroke: #4c6264; stroke-width: 3; stroke-linecap: round }
+.paper { fill: #fff8e8 }
+.stripe { stroke-width: 6 }
+.side-box { fill: var(--ink) }
+.side-letter { fill: #fff8e8; font: 800 40px var(--font-heading); text-anchor: middle }
+.print { fill: #9fd3d1; font: 700 22px var(--font-heading); letter-spacing: 2px }
+
+.wall { fill: #fdeccb; transition: fill 0.8s }
+.dot { fill: #f3d9a8; transition: fill 0.8s }
+.floor { fill: #e5b987; transition: fill 0.8s }
+.rug { fill: #d59c6c; transition: fill 0.8s }
+
+.spool { fill: #6b4632; stroke: #57382a; stroke-width: 3 }
+.hub, .tooth { fill: #fffdf6 }
+
+.track { fill: none; stroke: #241a1c; stroke-width: 62 }
+.frame { color: var(--ink) }
+.frame > path { fill: none }
+.frame :global(svg) { width: 24px; height: 24px }
+.frame .color { stroke: var(--tint); stroke-width: 46; stroke-dasharray: 0.94 35.06; transition: stroke 0.4s }
+.frame .guard { stroke-width: 62; stroke-dasharray: 1.01 34.99 }
+.protected .guard { stroke: var(--guard) }
+
+.metal { fill: #d5dedd; stroke: #14494f; stroke-width: 3; stroke-linejoin: round }
+.lamp { fill: #8d3b3b; transition: fill 0.2s }
+.head-label { fill: #3c5254; font: 800 20px var(--font-heading); text-anchor: middle; letter-spacing: 2px }

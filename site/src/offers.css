@@ -1,0 +1,19 @@
+.offers { display: grid; grid-template-columns: repeat(3, 1fr); gap: 8px }
+
+.offer {
+  display: grid;
+  gap: 4px;
+  justify-items: center;
+  padding: 7px 4px;
+  border-radius: 12px;
+  background: color-mix(in srgb, var(--tint) 34%, var(--sheet));
+  box-shadow: 0 3px 0 color-mix(in srgb, var(--tint) 75%, var(--ink));
+  transition: translate 0.1s, box-shadow 0.1s, background-color 0.15s;
+}
+
+.offer:hover:enabled { background: color-mix(in srgb, var(--tint) 52%, var(--sheet)) }
+.offer:active:enabled { translate: 0 3px; box-shadow: none }
+.offer:disabled { opacity: 1; background: color-mix(in srgb, var(--tint) 14%, var(--sheet)); box-shadow: none }
+
+.verb { display: flex; align-items: center; gap: 6px; font-weight: 700; white-space: nowrap }
+.verb :global(svg) { width: 18px; height: 18px }
