@@ -2,9 +2,10 @@
 import ./cassette { Cassette }
 import ./offers { Offers }
 import ./pet
+import ./room
 
 view Page() {
-  <div class="desk">
+  <div class="desk" class.dark={room.is_dark}>
     <header>
       <h1>"The Cassette Pet"</h1>
       <p>"All it knows is on one short loop of tape."</p>

@@ -1,4 +1,4 @@
-import test_tabs { css, open_tab }
+import test_tabs { BrowserTab, css, open_tab, wait }
 
 with test_tabs
 
@@ -17,4 +17,34 @@ test "after four turns nothing can be offered until the pet is woken" {
   expect tab.is_disabled("Feed")
   tab.click("Wake up")
   expect tab.is_enabled("Feed") and tab.is_visible("Day 2")
+}
+
+fn doing(tab: BrowserTab) -> Text? { tab.attribute(css(".creature"), "data-doing") }
+
+test "a turn is acted out a moment at a time, and the pet thinks before each of its own" {
+  tab = open_tab("/")
+  tab.click("Dance")
+  expect doing(tab) == "dance" and tab.count(css(".frame.is-daydream")) == 11
+  wait(2s)
+  expect doing(tab) is none and tab.count(css(".thought.is-cuddle")) == 1
+  wait(1s)
+  expect doing(tab) == "cuddle" and tab.count(css(".frame.is-daydream")) == 10
+  wait(3s)
+  expect doing(tab) == "game"
+  wait(2s)
+  expect doing(tab) is none and tab.count(css(".frame.is-daydream")) == 9
+}
+
+test "a new offer cuts the acting short, and loses no moment" {
+  tab = open_tab("/")
+  tab.click("Dance")
+  tab.click("Bathe")
+  expect doing(tab) == "bath" and tab.count(css(".frame.is-daydream")) == 8
+}
+
+test "the name on the label is kept" {
+  tab = open_tab("/")
+  tab.type("Name", "Dolby")
+  tab.reload()
+  expect tab.value("Name") == "Dolby"
 }

@@ -13,11 +13,6 @@
 .side-letter { fill: #fff8e8; font: 800 40px var(--font-heading); text-anchor: middle }
 .print { fill: #9fd3d1; font: 700 22px var(--font-heading); letter-spacing: 2px }
 
-.wall { fill: #fdeccb; transition: fill 0.8s }
-.dot { fill: #f3d9a8; transition: fill 0.8s }
-.floor { fill: #e5b987; transition: fill 0.8s }
-.rug { fill: #d59c6c; transition: fill 0.8s }
-
 .spool { fill: #6b4632; stroke: #57382a; stroke-width: 3 }
 .hub, .tooth { fill: #fffdf6 }
 
@@ -31,4 +26,21 @@
 
 .metal { fill: #d5dedd; stroke: #14494f; stroke-width: 3; stroke-linejoin: round }
 .lamp { fill: #8d3b3b; transition: fill 0.2s }
+.lamp.lit { fill: #ff3b30; filter: drop-shadow(0 0 8px #ff3b30) }
 .head-label { fill: #3c5254; font: 800 20px var(--font-heading); text-anchor: middle; letter-spacing: 2px }
+
+.name {
+  position: absolute;
+  inset: 4.5% auto auto 14.4%;
+  width: 36%;
+  height: 10.4%;
+  min-height: 0;
+  padding: 0 1cqw;
+  border: 0;
+  color: #27408f;
+  background: none;
+  box-shadow: none;
+  font: italic 700 4.8cqw var(--font-hand);
+}
+
+.name:hover { background: rgb(39 64 143 / 0.07) }

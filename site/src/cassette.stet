@@ -1,18 +1,19 @@
 // The picture of the cassette, with the loop of tape running round the pet's room.
 import ./belt
 import ./pet
+import ./room { Room }
 import ./tape { Memory }
 import ./words
 
 const degrees_per_moment = 30.0
 
 // Where the head is drawn. It glides after the real one, so that the tape is seen to move.
-var travel = F64(pet.life.tape.head)
+var travel = F64(pet.shown.tape.head)
 
 task follow_head {
-  restart on pet.life.tape.head
+  restart on pet.shown.tape.head
 
-  target = F64(pet.life.tape.head)
+  target = F64(pet.shown.tape.head)
   var last_frame = await Window.next_frame()
   while belt.shortest_way(@travel, target).abs() > 0.01
       and not Window.matches_media("(prefers-reduced-motion: reduce)") {
@@ -32,11 +33,21 @@ pub view Cassette() {
       <Reel x={belt.left_axle}/>
       <Reel x={belt.right_axle}/>
       <path class="track" d={belt.outline}/>
-      for i, memory in pet.life.tape.moments key i {
+      for i, memory in pet.shown.tape.moments key i {
         <Frame memory={memory} place={F64(i) - @travel}/>
       }
       <Head/>
     </svg>
+    <input
+      class="name"
+      aria-label="Name"
+      placeholder="Name your pet"
+      maxlength="14"
+      autocomplete="off"
+      spellcheck="false"
+      value={pet.life.name}
+      on.input={pet.rename(value)}
+    />
   </div>
 }
 
@@ -61,22 +72,6 @@ view Shell() {
   <text class="side-letter" x="106" y="77">"A"</text>
   <text class="print" x="66" y="590">"C-36"</text>
   <text class="print" x="934" y="590" text-anchor="end">"LOOP"</text>
-}
-
-view Room() {
-  <defs>
-    <clipPath id="room"><path d={belt.outline}/></clipPath>
-    <pattern id="wallpaper" width="44" height="44" patternUnits="userSpaceOnUse">
-      <circle class="dot" cx="11" cy="11" r="3"/>
-      <circle class="dot" cx="33" cy="33" r="3"/>
-    </pattern>
-  </defs>
-  <g clip-path="url(#room)">
-    <path class="wall" d={belt.outline}/>
-    <path fill="url(#wallpaper)" d={belt.outline}/>
-    <rect class="floor" y="450" width="1000" height="100"/>
-    <ellipse class="rug" cx="500" cy="480" rx="170" ry="22"/>
-  </g>
 }
 
 view Reel(x: F64) {
@@ -123,6 +118,12 @@ view Frame(memory: Memory, place: F64) {
 
 view Head() {
   <path class="metal" d="M 452 646 v -52 q 0 -22 22 -24 l 26 -16 l 26 16 q 22 2 22 24 v 52 Z"/>
-  <circle class="lamp" cx="500" cy="594" r="10"/>
+  <circle
+    class="lamp"
+    class.lit={pet.scene is :acting(beat) and beat.place is not none}
+    cx="500"
+    cy="594"
+    r="10"
+  />
   <text class="head-label" x="500" y="633">"REC"</text>
 }

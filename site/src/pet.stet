@@ -1,12 +1,58 @@
-// The pet that this browser keeps.
+// The pet that this browser keeps. A turn is worked out and saved all at once, and only then acted
+// out, so nothing is lost if the acting is cut short.
 import storage
 import ./activity { Activity }
-import ./life { Life }
+import ./life { Beat, Life }
 
-live saved = storage.slot("cassette-pet", Life())
+const thinking_time = 1s
+const acting_time = 1.8s
+
+pub type Scene = resting | thinking(Beat) | acting(Beat)
+
+live saved = storage.slot("cassette-pet", Life(), on.outside_change: skip_acting())
+
+pub var scene = Scene.resting
 
 pub live life = @saved.value
 
-pub fn play(offer: Activity?) { _ = @saved.change(it => it.play(offer)) }
+// The life as far as it has been acted out, which is what the page draws.
+pub live shown = match @scene {
+  :resting => @life
+  :thinking(beat) => beat.before
+  :acting(beat) => beat.after
+}
 
-pub fn wake() { @saved.change(it => it.wake()) }
+pub live name = if @life.name.is_blank() { "Your pet" } else { @life.name.trim() }
+
+pub fn play(offer: Activity?) {
+  beats = @saved.change(it => it.play(offer))
+  act_out(beats)
+}
+
+action act_out(beats: List<Beat>) {
+  restart if running
+
+  for beat in beats {
+    if beat.entry.cause == :itself {
+      @scene = :thinking(beat)
+      await sleep(thinking_time)
+    }
+
+    @scene = :acting(beat)
+    await sleep(acting_time)
+  }
+
+  @scene = :resting
+}
+
+pub fn skip_acting() {
+  act_out.stop()
+  @scene = :resting
+}
+
+pub fn wake() {
+  skip_acting()
+  @saved.change(it => it.wake())
+}
+
+pub fn rename(new_name: Text) { @saved.change(it => it.name = copy new_name) }
