@@ -47,6 +47,7 @@ main { display: grid; grid-template-columns: minmax(0, 1.3fr) minmax(0, 1fr); ga
   transition: background-color 0.8s;
 }
 
+.desk :is(h1, h2, h3, p) { margin: 0 }
 .panel h2 { font-size: 1.15rem; font-weight: 800 }
 .care { justify-content: space-between }
 
@@ -63,6 +64,7 @@ main { display: grid; grid-template-columns: minmax(0, 1.3fr) minmax(0, 1fr); ga
 }
 
 .swatch svg { width: 68%; height: 68% }
+.swatch.vacant { border: 1.5px dashed var(--muted-foreground); color: var(--muted-foreground); background: none }
 
 @media (max-width: 900px) {
   main { grid-template-columns: minmax(0, 1fr) }

@@ -1,7 +1,8 @@
 // The Cassette Pet, whose whole memory is one short loop of tape.
 import ./cassette { Cassette }
+import ./diary { Diary, Narration }
+import ./mind { Mind }
 import ./offers { Offers }
-import ./pet
 import ./room
 
 view Page() {
@@ -13,10 +14,9 @@ view Page() {
     <main>
       <Cassette/>
       <section class="panel care" aria-label="Today">
-        <h2>"Day {pet.life.day}"</h2>
-        if pet.life.is_night() {
-          <button class="primary" on.click={pet.wake()}>"Wake up"</button>
-        }
+        <Diary/>
+        <Narration/>
+        <Mind/>
         <Offers/>
       </section>
     </main>

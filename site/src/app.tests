@@ -14,8 +14,9 @@ test "what the pet does is recorded on the loop, and is still there after a relo
 test "after four turns nothing can be offered until the pet is woken" {
   tab = open_tab("/")
   for _ in 0..4 { tab.click("Feed") }
+  wait(10s)
   expect tab.is_disabled("Feed")
-  tab.click("Wake up")
+  tab.click("Wake Miso")
   expect tab.is_enabled("Feed") and tab.is_visible("Day 2")
 }
 

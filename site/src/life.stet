@@ -1,7 +1,6 @@
 // The pet's days. A Life is everything that's saved between visits.
 import json { Json }
 import ./activity { Activity }
-import ./recall { Run }
 import ./tape { Position, Tape, keeps_protected }
 import ./turn { moments_per_turn }
 
@@ -31,7 +30,7 @@ pub type Life {
 pub Life is Json
 
 // One moment as it was lived, with what the page needs to act it out.
-pub data Beat { entry: Entry, run: Run?, place: Position?, before: Life, after: Life }
+pub data Beat { entry: Entry, is_odd: Bool, place: Position?, before: Life, after: Life }
 
 pub fn Life.new() -> Life {
   var tape = Tape.blank()
@@ -43,6 +42,9 @@ pub fn Life.is_night(self) -> Bool { @diary.size >= moments_per_day }
 
 // Every third day, starting with the second, thunder takes the last turn.
 pub fn is_stormy(day: Int) -> Bool { day % 3 == 2 }
+
+// Which of a stormy day's moments is the thunder, counting from 0.
+pub const thunder_moment = moments_per_day - moments_per_turn
 
 // How many moments will be recorded before the next night.
 pub fn Life.moments_to_come(self) -> Int {
@@ -58,7 +60,7 @@ pub fn Life.play(edit self, offer: Activity?) -> List<Beat> {
 
   if @is_night() { return [] }
   var beats = @take_turn(offer, if offer is none { :itself } else { :owner })
-  if is_stormy(@day) and @diary.size == moments_per_day - moments_per_turn {
+  if is_stormy(@day) and @diary.size == thunder_moment {
     beats.append(@take_turn(:fright, :thunder))
   }
 
@@ -76,7 +78,7 @@ fn Life.take_turn(edit self, opening: Activity?, cause: Cause) -> List<Beat> {
     entry = Entry { activity: step.activity, cause: if i == 0 { cause } else { :itself } }
     @tape = step.tape
     @diary.push(entry)
-    beats.push(Beat { entry, run: step.run, place: step.place, before, after: self })
+    beats.push(Beat { entry, is_odd: step.is_odd, place: step.place, before, after: self })
   }
 
   beats

@@ -2,6 +2,7 @@
 
 .offer {
   display: grid;
+  width: 100%;
   gap: 4px;
   justify-items: center;
   padding: 7px 4px;
@@ -17,3 +18,8 @@
 
 .verb { display: flex; align-items: center; gap: 6px; font-weight: 700; white-space: nowrap }
 .verb :global(svg) { width: 18px; height: 18px }
+
+.habit { display: flex; align-items: center; gap: 3px; transition: opacity 0.3s }
+.habit small { margin-right: 2px; color: inherit }
+.odd { width: 13px; height: 13px }
+.busy .habit { opacity: 0.3 }

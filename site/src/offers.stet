@@ -1,10 +1,13 @@
-// The buttons that start a turn.
+// The buttons that start a turn. Each one shows the habit that it would set off.
+import icons { Icon }
 import ./activity { Activity }
+import ./mind
 import ./pet
-import ./words
+import ./turn { Step }
+import ./words { Chip }
 
 pub view Offers() {
-  <div class="offers" role="group" aria-label="Things to do">
+  <div class="offers" role="group" aria-label="Things to do" class.busy={pet.scene is not :resting}>
     for activity in Activity.all if activity != :daydream {
       <Offer offer={activity}/>
     }
@@ -14,12 +17,31 @@ pub view Offers() {
 
 view Offer(offer: Activity?) {
   live look = offer else :daydream
+  live steps = turn.play_out(pet.life.tape, offer)
+  live own_steps: List<Step> = if offer is none { @steps } else { @steps[1..] }
 
-  <button
-    class="offer plain is-{@look.name}"
-    disabled={pet.life.is_night()}
-    on.click={pet.play(offer)}
-  >
-    <span class="verb"><words.Symbol activity={@look}/>{words.offer(@look)}</span>
-  </button>
+  // The wrapper hears the pointer at night too, when the button is disabled.
+  <div on.pointerenter={mind.consider(offer)} on.pointerleave={mind.consider(none)}>
+    <button
+      class="offer plain is-{@look.name}"
+      aria-label={words.offer(@look)}
+      aria-describedby="habit-{@look.name}"
+      disabled={pet.life.is_night()}
+      on.focus={mind.consider(offer)}
+      on.blur={mind.consider(none)}
+      on.click={
+        // The second half of a double click would use up three more moments of tape.
+        if event.click_count != 2 { pet.play(offer) }
+      }
+    >
+      <span class="verb"><words.Symbol activity={@look}/>{words.offer(@look)}</span>
+      <span class="habit" id="habit-{@look.name}">
+        if offer is not none { <small>"then"</small> }
+        for i, step in @own_steps key i {
+          if step.is_odd { <Icon class="odd" name={icons.scissors}/> }
+          <Chip activity={step.activity}/>
+        }
+      </span>
+    </button>
+  </div>
 }

@@ -91,6 +91,17 @@ pub fn best_run(tape: Tape) -> Run? {
 
 fn rank(tape: Tape, run: Run) -> (Int, Int) { (run.size, tape.moments[run.end].number) }
 
+// How many runs match as many moments as this one does, counting itself.
+pub fn count_ties(tape: Tape, run: Run) -> Int {
+  recent = last_moments(tape)
+  var ties = 0
+  for end in 0..length {
+    if end != recent[0] and matching_size(tape, recent, end) == run.size { ties += 1 }
+  }
+
+  ties
+}
+
 // What the pet does next, if it's left to itself. With nothing to go by, it daydreams.
 pub fn decide(tape: Tape) -> Activity {
   claim result == match best_run(tape) {

@@ -1,14 +1,15 @@
 // A turn is three moments. Someone else may choose the first, and the pet chooses the rest.
 import ./activity { Activity }
-import ./recall { Run }
+import ./recall
 import ./tape { Position, Tape, keeps_protected }
 
 pub const moments_per_turn = 3
 
 pub data Step {
   activity: Activity,
-  // The run that the pet followed, if it chose this step and found one.
-  run: Run?,
+  // Whether the pet chose this by reading across a join, between moments that it never lived in a
+  // row.
+  is_odd: Bool,
   // Where the step was recorded, unless the whole tape is protected.
   place: Position?,
   // The tape as the step left it.
@@ -17,10 +18,10 @@ pub data Step {
 
 fn step_from(tape: Tape, given: Activity?) -> Step {
   activity = given else recall.decide(tape)
-  run = if given is none { recall.best_run(tape) } else { none }
+  is_odd = given is none and recall.best_run(tape) is some(run) and tape.has_join_after(run.end)
   var after = copy tape
   place = after.record(activity)
-  Step { activity, run, place, tape: after }
+  Step { activity, is_odd, place, tape: after }
 }
 
 // Works out a turn without living it. The page's forecasts and its real turns both come from here.

@@ -1,6 +1,7 @@
 // What the page calls each activity, and how it's pictured. Its color is in style.css.
 import icons { Icon }
 import ./activity { Activity }
+import ./tape { Memory }
 
 // The label of the button with which the owner offers it.
 pub table offer(activity: Activity) -> Str {
@@ -26,6 +27,11 @@ pub table does(activity: Activity) -> Str {
   :cuddle   => "cuddles up"
   :fright   => "gets a fright"
   :daydream => "daydreams"
+}
+
+// Blank tape was never recorded, so it has no number worth showing.
+pub fn label(memory: Memory) -> Text {
+  if memory.number > 0 { "{memory.activity.name} #{memory.number}" } else { "blank tape" }
 }
 
 table picture(activity: Activity) -> icons.Drawing {

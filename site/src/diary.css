@@ -1,0 +1,7 @@
+.diary { display: flex; flex-wrap: wrap; align-items: center; justify-content: space-between; gap: 4px 12px }
+ol { display: flex; gap: 9px; margin: 0; padding: 0; list-style: none }
+li { display: flex; gap: 2px; margin: 0 }
+
+.narration { display: flex; align-items: center; justify-content: space-between; gap: 10px; min-height: 3em }
+.narration p { font-size: 1.02rem; line-height: 1.35 }
+.narration button { flex: none }

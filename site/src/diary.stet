@@ -1,0 +1,88 @@
+// The owner's record of the day, and a sentence about what's happening now.
+import icons { Icon }
+import ./life { Beat }
+import ./pet
+import ./room
+import ./turn { moments_per_turn }
+import ./words { Chip }
+
+pub view Diary() {
+  <div class="diary">
+    <h2>
+      if room.is_dark { "Night {pet.shown.day}" } else { "Day {pet.shown.day}" }
+    </h2>
+    <ol aria-label="Today's turns">
+      for number in 0..life.turns_per_day {
+        <li>
+          for i in 0..moments_per_turn { <Slot index={number * moments_per_turn + i}/> }
+        </li>
+      }
+    </ol>
+  </div>
+}
+
+view Slot(index: Int) {
+  if pet.shown.diary.get(index) is some(entry) {
+    <Chip activity={entry.activity}/>
+  } else if life.is_stormy(pet.shown.day) and index == life.thunder_moment {
+    <span class="swatch vacant" role="img" aria-label="thunder to come">
+      <Icon name={icons.cloud_lightning}/>
+    </span>
+  } else {
+    <span class="swatch vacant"></span>
+  }
+}
+
+pub view Narration() {
+  <div class="narration">
+    <p role="status">
+      match pet.scene {
+        :resting => if pet.life.is_night() { {at_night()} } else { {between_turns()} }
+        :thinking(_) => "{pet.name} searches the tape for a time like this…"
+        :acting(beat) => "{story_of(beat)}"
+      }
+    </p>
+    if room.is_dark {
+      // This takes the place of Skip, so a double click on that mustn't press it.
+      <button class="primary" on.click={if event.click_count != 2 { pet.wake() }}>
+        <Icon name={icons.sun}/>"Wake {pet.name}"
+      </button>
+    } else if pet.scene is not :resting {
+      <button class="ghost small" on.click={pet.skip_acting()}>
+        <Icon name={icons.fast_forward}/>"Skip"
+      </button>
+    }
+  </div>
+}
+
+fn between_turns() -> Text {
+  if pet.life.day == 1 and pet.life.diary.is_empty() {
+    "Pick something to do with {pet.name}. It will do two more things by itself, from memory."
+  } else if life.is_stormy(pet.life.day) {
+    "{pet.name} is waiting for you. A storm will come this evening."
+  } else {
+    "{pet.name} is waiting for you."
+  }
+}
+
+fn at_night() -> Text {
+  weather = if life.is_stormy(pet.life.day + 1) {
+    "Tomorrow will be stormy."
+  } else {
+    "Tomorrow will be calm."
+  }
+
+  "Time for the pencil. Choose what to keep, and what to record over. {weather}"
+}
+
+fn story_of(beat: Beat) -> Text {
+  deed = "{pet.name} {words.does(beat.entry.activity)}"
+  story = match beat.entry.cause {
+    :owner => "{deed}, thanks to you."
+    :thunder => "Thunder! {deed}."
+    :itself if beat.is_odd => "{deed}. It's an odd habit, from a join in the tape."
+    :itself => "{deed}, all by itself."
+  }
+
+  if beat.place is none { "{story} There's no room to record it." } else { story }
+}

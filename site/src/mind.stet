@@ -1,0 +1,73 @@
+// Shows how the pet makes up its mind, by lining up its last moments with the run that matches.
+import icons { Icon }
+import ./activity { Activity }
+import ./pet
+import ./recall { Run }
+import ./tape { Position, Tape }
+import ./turn
+import ./words { Chip }
+
+// The offer that the owner is pointing at, and hasn't made yet.
+var considered: Activity? = none
+
+pub fn consider(offer: Activity?) { @considered = offer }
+
+// The tape from which the pet made its present choice, or else will make its next one.
+live tape_in_mind: Tape = match pet.scene {
+  :resting => if @considered is none {
+    pet.life.tape
+  } else {
+    turn.play_out(pet.life.tape, @considered)[0].tape
+  }
+  :thinking(beat) | :acting(beat) => if beat.entry.cause == :itself {
+    beat.before.tape
+  } else {
+    beat.after.tape
+  }
+}
+
+pub live best_run: Run? = recall.best_run(@tape_in_mind)
+
+live heading: Text = if pet.scene is :resting and @considered is some(offer) {
+  "After a {offer.name}, it would think:"
+} else {
+  "What it's thinking:"
+}
+
+fn verdict() -> Text {
+  run = @best_run else return "Nothing else on the tape is like its last moment, so it daydreams."
+  size = run.size.with_noun("moment", "moments")
+  place = words.label(@tape_in_mind.moments[run.end])
+  ties = recall.count_ties(@tape_in_mind, run)
+  if ties == 1 { return "The longest match is {size}, ending at {place}." }
+  "{ties} runs tie at {size}. The latest ends at {place}."
+}
+
+pub view Mind() {
+  live lately = recall.last_moments(@tape_in_mind).reversed()
+  live matched = @best_run?.positions() else []
+
+  <div class="mind">
+    <div class="rows">
+      <span class="muted">"Just now"</span>
+      <div class="lately"><Moments positions={@lately} matched_count={@matched.size}/></div>
+      <Icon name={icons.arrow_right}/>
+      <span class="swatch vacant" aria-hidden="true">"?"</span>
+      <span class="muted">"Back then"</span>
+      <div class="matched"><Moments positions={@matched} matched_count={@matched.size}/></div>
+      <Icon name={icons.arrow_right}/>
+      <Chip class="choice" activity={recall.decide(@tape_in_mind)}/>
+    </div>
+    <p><strong>{@heading}</strong>" "<span class="verdict">{verdict()}</span></p>
+  </div>
+}
+
+// The moments that are too early to be part of the match are drawn faintly.
+view Moments(positions: [Position], matched_count: Int) {
+  for i, position in positions key i {
+    <Chip
+      activity={@tape_in_mind.moments[position].activity}
+      class.unmatched={i < positions.size - matched_count}
+    />
+  }
+}

@@ -1,0 +1,60 @@
+import test_tabs { css, open_tab, role, wait }
+import ./reading { chips, open_with }
+
+with test_tabs
+
+test "the last moments are lined up with the longest match" {
+  tab = open_with("gmnsmbgm")
+  expect chips(tab, ".lately") == "meal bath game meal" and chips(tab, ".matched") == "game meal"
+  expect tab.count(css(".unmatched")) == 2 and tab.name_of(css(".choice")) == "nap"
+  expect tab.texts(css(".verdict")) == ["The longest match is 2 moments, ending at meal #2."]
+}
+
+test "pointing at an offer shows what it would bring to mind, and records nothing" {
+  tab = open_with("smncmbg")
+  tab.hover("Feed")
+  expect tab.texts(css(".verdict")) == ["2 runs tie at 1 moment. The latest ends at meal #5."]
+  expect tab.name_of(css(".choice")) == "bath" and tab.count(css(".frame.is-meal")) == 2
+  tab.hover(css("h1"))
+  expect tab.is_visible("Nothing else on the tape is like its last moment, so it daydreams.")
+}
+
+test "a button shows just what the pet goes on to do" {
+  tab = open_tab("/")
+  expect chips(tab, "#habit-bath") == "meal song"
+    and chips(tab, "#habit-daydream") == "song dance game"
+  tab.click("Bathe")
+  expect tab.is_visible("Miso takes a bath, thanks to you.")
+  wait(3s)
+  expect tab.is_visible("Miso eats, all by itself.")
+  tab.click("Skip")
+  expect chips(tab, ".diary li:first-child") == "bath meal song"
+}
+
+test "a double click is one turn" {
+  tab = open_tab("/")
+  tab.double_click("Feed")
+  wait(10s)
+  expect tab.count(css(".diary [role=img]")) == 3
+}
+
+test "a storm is forecast the night before, and takes the last turn" {
+  tab = open_tab("/")
+  for _ in 0..4 { tab.click("Leave be") }
+  tab.click("Skip")
+  expect tab.is_visible("Night 1") and tab.has_text(css(".narration"), "Tomorrow will be stormy.")
+  tab.click("Wake Miso")
+  expect tab.is_visible(role(:img, "thunder to come"))
+  for _ in 0..3 { tab.click("Feed") }
+  wait(8s)
+  expect tab.is_visible("Thunder! Miso gets a fright.")
+  wait(8s)
+  expect tab.is_visible("Night 2") and tab.has_text(css(".narration"), "Tomorrow will be calm.")
+}
+
+test "a double click on Skip doesn't skip the night too" {
+  tab = open_tab("/")
+  for _ in 0..4 { tab.click("Feed") }
+  tab.double_click("Skip")
+  expect tab.is_visible("Night 1")
+}
