@@ -7,7 +7,7 @@
   --font-hand: "Bradley Hand", "Segoe Print", "Comic Sans MS", "Chalkboard SE", cursive;
   --radius: 10px;
   --ink: #2b2029;
-  --guard: #fffbea;
+  --guard: #d9a521;
   --record: #e0403c;
 }
 

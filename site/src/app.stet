@@ -1,9 +1,11 @@
 // The Cassette Pet, whose whole memory is one short loop of tape.
+import widgets/tooltips
 import ./cassette { Cassette }
 import ./diary { Diary, Narration }
 import ./mind { Mind }
 import ./offers { Offers }
 import ./room
+import ./tools { Workbench }
 
 view Page() {
   <div class="desk" class.dark={room.is_dark}>
@@ -19,6 +21,8 @@ view Page() {
         <Mind/>
         <Offers/>
       </section>
+      <Workbench/>
     </main>
+    <tooltips.Tooltips/>
   </div>
 }

@@ -43,8 +43,7 @@ pub view Narration() {
       }
     </p>
     if room.is_dark {
-      // This takes the place of Skip, so a double click on that mustn't press it.
-      <button class="primary" on.click={if event.click_count != 2 { pet.wake() }}>
+      <button class="primary" on.click={pet.wake()}>
         <Icon name={icons.sun}/>"Wake {pet.name}"
       </button>
     } else if pet.scene is not :resting {

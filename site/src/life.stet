@@ -46,9 +46,9 @@ pub fn is_stormy(day: Int) -> Bool { day % 3 == 2 }
 // Which of a stormy day's moments is the thunder, counting from 0.
 pub const thunder_moment = moments_per_day - moments_per_turn
 
-// How many moments will be recorded before the next night.
-pub fn Life.moments_to_come(self) -> Int {
-  if @is_night() { moments_per_day } else { moments_per_day - @diary.size }
+// The places that will be recorded over before the next night falls.
+pub fn Life.at_risk(self) -> List<Position> {
+  @tape.at_risk(if @is_night() { moments_per_day } else { moments_per_day - @diary.size })
 }
 
 // Lives a turn that starts with the owner's offer, or with the pet's own choice if there's none.

@@ -28,9 +28,11 @@ test "night comes after four turns, and lasts until it's woken" {
   var life = Life()
   life.wake()
   for _ in 0..3 { _ = life.play(:meal) }
-  expect life.day == 1 and not life.is_night() and life.moments_to_come() == 3
+  expect life.day == 1 and not life.is_night() and life.at_risk() == [33, 34, 35]
   _ = life.play(:meal)
-  expect life.is_night() and life.play(:meal).is_empty() and life.moments_to_come() == 12
+  expect life.is_night()
+    and life.play(:meal).is_empty()
+    and life.at_risk() == List.filled_by(12, i => i)
   life.wake()
   life.wake()
   expect life.day == 2 and life.diary.is_empty()

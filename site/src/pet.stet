@@ -1,15 +1,24 @@
 // The pet that this browser keeps. A turn is worked out and saved all at once, and only then acted
 // out, so nothing is lost if the acting is cut short.
 import storage
+import extra/undo
 import ./activity { Activity }
 import ./life { Beat, Life }
+import ./tape { Stretch, Tape }
 
 const thinking_time = 1s
 const acting_time = 1.8s
 
 pub type Scene = resting | thinking(Beat) | acting(Beat)
 
-live saved = storage.slot("cassette-pet", Life(), on.outside_change: skip_acting())
+pub type Edit = wind(Int) | set_protected(Stretch, Bool)
+
+live saved = storage.slot("cassette-pet", Life(), on.outside_change: settle())
+
+// The tape as it was before each edit. Undo takes back the owner's edits, and never the pet's life.
+var edits = undo.History<Tape>.new()
+
+pub live can_undo = @edits.can_undo()
 
 pub var scene = Scene.resting
 
@@ -25,6 +34,7 @@ pub live shown = match @scene {
 pub live name = if @life.name.is_blank() { "Your pet" } else { @life.name.trim() }
 
 pub fn play(offer: Activity?) {
+  settle()
   beats = @saved.change(it => it.play(offer))
   act_out(beats)
 }
@@ -56,3 +66,25 @@ pub fn wake() {
 }
 
 pub fn rename(new_name: Text) { @saved.change(it => it.name = copy new_name) }
+
+// Stops acting and forgets the edits, since they're about a tape that has now moved on.
+fn settle() {
+  skip_acting()
+  @edits.clear()
+}
+
+pub fn edit_tape(change: Edit) {
+  skip_acting()
+  before = copy @life.tape
+  @saved.change(it => match change {
+    :wind(steps) => it.tape.wind(steps)
+    :set_protected(stretch, is_protected) => it.tape.set_protected(stretch, is_protected)
+  })
+
+  if @life.tape != before { @edits.record(before) }
+}
+
+pub fn undo_edit() {
+  var restored = copy @life.tape
+  if @edits.undo(edit restored) { @saved.change(it => it.tape = copy restored) }
+}

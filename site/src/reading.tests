@@ -19,3 +19,27 @@ pub fn chips(tab: BrowserTab, parent: Str) -> Text {
   count = tab.count(css("{parent} > [role=img]"))
   List.filled_by(count, i => tab.name_of(css("{parent} > span:nth-of-type({i + 1})"))).join(" ")
 }
+
+pub fn moment(position: Int) -> Text { css("#moment-{position}") }
+
+// The unrolled tape as letters, with a capital for each protected moment.
+pub fn strip(tab: BrowserTab) -> Text {
+  letters = List.filled_by(36, position => {
+    name = tab.name_of(moment(position))
+    letter = if name.starts_with("blank") or name.starts_with("daydream") {
+      "."
+    } else {
+      name.first_bytes(1)
+    }
+
+    if name.ends_with("protected") { letter.upper_ascii() } else { "{letter}" }
+  })
+
+  last = letters.find_last_where(letter => letter != ".") else return ""
+  letters[..last + 1].join("")
+}
+
+// The positions on the unrolled tape whose cells match a selector.
+pub fn cells(tab: BrowserTab, selector: Str) -> List<Int> {
+  List.filled_by(36, i => i).filter(i => tab.count(css(".cell{selector} #moment-{i}")) == 1)
+}

@@ -1,0 +1,100 @@
+import test_tabs { css, open_tab, wait }
+import ./reading { cells, moment, open_with, strip }
+
+with test_tabs
+
+test "the strip shows the tape, the match, and what the day will record over" {
+  tab = open_with("gmnsmbgm")
+  expect strip(tab) == "gmnsmbgm" and tab.texts(moment(4)) == ["5"]
+  expect cells(tab, ".matched-run") == [0, 1] and cells(tab, ".sequel") == [2]
+  expect cells(tab, ".at-risk") == List.filled_by(12, i => 8 + i)
+  expect cells(tab, ":has(.head)") == [8]
+  expect tab.has_text(css(".advice"), "The rest of today will record over 12 moments.")
+}
+
+test "winding back to a fright records over it" {
+  tab = open_with("mgfsnbcm")
+  tab.click(moment(2))
+  tab.click("Wind to here")
+  tab.click("Bathe")
+  tab.click("Skip")
+  expect strip(tab) == "mgbcmbcm"
+}
+
+test "a protected stretch is passed over, and can be picked from either end" {
+  tab = open_with("mgfsnbcm")
+  tab.click(moment(3))
+  tab.click(moment(1))
+  expect tab.is_visible("Selected 3 moments.")
+  tab.click("Protect")
+  for _ in 0..9 { tab.click("Wind back") }
+  tab.click("Wind on")
+  expect cells(tab, ".at-risk")[..3] == [0, 4, 5] and tab.count(css(".frame.protected")) == 3
+  tab.click("Bathe")
+  tab.click("Skip")
+  expect strip(tab) == "bGFScmcm"
+}
+
+test "a stretch that's partly protected is protected first, and then unprotected" {
+  tab = open_with("mgf")
+  tab.click(moment(1))
+  tab.click("Protect")
+  tab.click(moment(0))
+  tab.click(moment(2))
+  tab.click("Protect")
+  expect strip(tab) == "MGF"
+  tab.click("Unprotect")
+  expect strip(tab) == "mgf"
+}
+
+test "with the whole tape protected, the page says that nothing is recorded" {
+  tab = open_with("mgf")
+  tab.click(moment(0))
+  tab.click(moment(35))
+  tab.click("Protect")
+  tab.click("Sing")
+  expect tab.is_visible("Miso sings, thanks to you. There's no room to record it.")
+  wait(10s)
+  expect strip(tab) == "MGF"
+}
+
+test "picking a moment twice, or playing a turn, clears the selection" {
+  tab = open_tab("/")
+  tab.click(moment(3))
+  expect tab.is_enabled("Protect")
+  tab.click(moment(3))
+  expect tab.is_disabled("Protect")
+  tab.click(moment(3))
+  tab.click("Feed")
+  expect tab.is_disabled("Protect")
+}
+
+test "Undo takes back edits, but never a turn" {
+  tab = open_with("mgf")
+  tab.click(moment(1))
+  tab.click("Protect")
+  tab.click("Wind to here")
+  tab.click("Undo")
+  expect strip(tab) == "mGf" and cells(tab, ":has(.head)") == [3]
+  expect tab.is_enabled("Undo")
+  tab.click("Feed")
+  expect tab.is_disabled("Undo")
+}
+
+test "two tabs share the pet, and neither can undo the other's work" {
+  one = open_with("mgf")
+  other = open_tab("/")
+  one.click("Wind back")
+  other.click("Feed")
+  one.click(moment(0))
+  one.click("Protect")
+  expect strip(one) == "Mgmgm" and strip(other) == "Mgmgm"
+  one.click("Undo")
+  expect strip(other) == "mgmgm" and one.is_disabled("Undo")
+}
+
+test "the arrow keys go round the loop" {
+  tab = open_tab("/")
+  tab.press_in(moment(0), "left")
+  expect tab.is_focused(moment(35))
+}

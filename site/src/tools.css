@@ -1,0 +1,8 @@
+.workbench { grid-column: 1 / -1; gap: 4px }
+.top, .bottom { display: flex; flex-wrap: wrap; gap: 6px 16px }
+.top { align-items: baseline }
+.bottom { align-items: center; justify-content: space-between }
+.tools { display: flex; flex-wrap: wrap; gap: 6px }
+
+/* The advice has a fixed height, so that the tape doesn't jump when a moment is picked. */
+@media (max-width: 1000px) { .advice { width: 100%; min-height: 2lh } }

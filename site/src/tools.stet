@@ -1,0 +1,50 @@
+// The workbench, with the unrolled tape and the tools that change it.
+import icons { Icon }
+import ./bench
+import ./pet
+import ./strip { Legend, Strip }
+
+pub view Workbench() {
+  <section class="panel workbench" aria-label="Workbench">
+    <div class="top">
+      <h2>"The tape, unrolled"</h2>
+      <p class="advice" aria-live="polite">{bench.advice()}</p>
+    </div>
+    <Strip/>
+    <div class="bottom">
+      <Tools/>
+      <Legend/>
+    </div>
+  </section>
+}
+
+view Tools() {
+  live has_nothing = bench.selection is none
+
+  <div class="tools">
+    <button disabled={@has_nothing} on.click={bench.toggle_protection()}>
+      if bench.is_selection_protected {
+        <Icon name={icons.lock_open}/>"Unprotect"
+      } else {
+        <Icon name={icons.lock}/>"Protect"
+      }
+    </button>
+    <button disabled={@has_nothing} on.click={bench.wind_to_selection()}>
+      <Icon name={icons.pencil}/>"Wind to here"
+    </button>
+    <button
+      class="icon"
+      aria-label="Wind back"
+      data-tip="Wind back"
+      on.click={pet.edit_tape(:wind(-1))}
+    >
+      <Icon name={icons.rewind}/>
+    </button>
+    <button class="icon" aria-label="Wind on" data-tip="Wind on" on.click={pet.edit_tape(:wind(1))}>
+      <Icon name={icons.fast_forward}/>
+    </button>
+    <button disabled={not pet.can_undo} on.click={bench.undo()}>
+      <Icon name={icons.undo_2}/>"Undo"
+    </button>
+  </div>
+}
