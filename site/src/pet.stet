@@ -4,14 +4,14 @@ import storage
 import extra/undo
 import ./activity { Activity }
 import ./life { Beat, Life }
-import ./tape { Stretch, Tape }
+import ./tape { Gap, Stretch, Tape }
 
 const thinking_time = 1s
 const acting_time = 1.8s
 
 pub type Scene = resting | thinking(Beat) | acting(Beat)
 
-pub type Edit = wind(Int) | set_protected(Stretch, Bool)
+pub type Edit = wind(Int) | set_protected(Stretch, Bool) | splice(Stretch, Gap)
 
 live saved = storage.slot("cassette-pet", Life(), on.outside_change: settle())
 
@@ -79,6 +79,7 @@ pub fn edit_tape(change: Edit) {
   @saved.change(it => match change {
     :wind(steps) => it.tape.wind(steps)
     :set_protected(stretch, is_protected) => it.tape.set_protected(stretch, is_protected)
+    :splice(stretch, gap) => it.tape.splice(stretch, gap)
   })
 
   if @life.tape != before { @edits.record(before) }

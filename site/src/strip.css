@@ -65,6 +65,31 @@
 .join { width: 6px; border: 1px solid var(--ink); background: white; transform: skewX(-7deg) }
 .cell .join { position: absolute; z-index: 1; inset: 0 -3px 0 auto; pointer-events: none }
 
+.cut button { opacity: 0.55; outline: 2px dashed white; outline-offset: -1px }
+.dragging, .dragging button { cursor: grabbing }
+.strip:has(.cut) .accepting button[aria-pressed="false"] { filter: none }
+
+/* The caret marks the gap that a cut stretch would go into. */
+.caret { display: none; position: absolute; z-index: 4; inset: -8px -4px -8px auto; width: 8px; pointer-events: none }
+.caret { border: 2px solid white; border-radius: 4px; background: #1a9aa5; box-shadow: 0 0 0 1px var(--ink) }
+.aimed-before .caret { right: auto; left: -4px }
+:is(.aimed-before, .aimed-after) .caret { display: block }
+.strip:not(.dragging) .accepting:has(button:is(:hover, :focus-visible)) .caret { display: block }
+
+.carried {
+  --swatch: 30px;
+  position: fixed;
+  z-index: 10;
+  display: flex;
+  gap: 2px;
+  padding: 4px 2px;
+  background: #241a1c;
+  box-shadow: 0 6px 12px rgb(0 0 0 / 0.35);
+  translate: -50% calc(-100% - 22px);
+  rotate: -3deg;
+  pointer-events: none;
+}
+
 .legend { display: flex; flex-wrap: wrap; gap: 4px 18px; margin: 0; padding: 0; color: var(--muted-foreground); font-size: 0.8rem }
 .legend li { display: flex; align-items: center; gap: 6px; margin: 0 }
 .legend .join { height: 16px }

@@ -22,6 +22,9 @@ view Tools() {
   live has_nothing = bench.selection is none
 
   <div class="tools">
+    <button disabled={@has_nothing} aria-pressed={bench.is_cut} on.click={bench.toggle_cut()}>
+      <Icon name={icons.scissors}/>"Splice"
+    </button>
     <button disabled={@has_nothing} on.click={bench.toggle_protection()}>
       if bench.is_selection_protected {
         <Icon name={icons.lock_open}/>"Unprotect"
