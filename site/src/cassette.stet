@@ -1,11 +1,10 @@
 // The picture of the cassette, with the loop of tape running round the pet's room.
 import ./belt
+import ./pencil { Pencil, degrees_per_moment }
 import ./pet
 import ./room { Room }
 import ./tape { Memory }
 import ./words
-
-const degrees_per_moment = 30.0
 
 // Where the head is drawn. It glides after the real one, so that the tape is seen to move.
 var travel = F64(pet.shown.tape.head)
@@ -38,6 +37,7 @@ pub view Cassette() {
       }
       <Head/>
     </svg>
+    <Pencil degrees={@travel * degrees_per_moment}/>
     <input
       class="name"
       aria-label="Name"
@@ -70,8 +70,8 @@ view Shell() {
   <path class="stripe" stroke="#dc4b4b" d="M 62 118 h 876"/>
   <rect class="side-box" x="80" y="37" width="52" height="52" rx="8"/>
   <text class="side-letter" x="106" y="77">"A"</text>
-  <text class="print" x="66" y="590">"C-36"</text>
-  <text class="print" x="934" y="590" text-anchor="end">"LOOP"</text>
+  <text class="print" x="56" y="584">"C-36"</text>
+  <text class="print" x="944" y="584" text-anchor="end">"↺ WIND"</text>
 }
 
 view Reel(x: F64) {

@@ -18,6 +18,9 @@ live saved = storage.slot("cassette-pet", Life(), on.outside_change: settle())
 // The tape as it was before each edit. Undo takes back the owner's edits, and never the pet's life.
 var edits = undo.History<Tape>.new()
 
+// Whether the last edit was a wind. A spell of winding is undone all at once.
+var is_winding = false
+
 pub live can_undo = @edits.can_undo()
 
 pub var scene = Scene.resting
@@ -71,6 +74,7 @@ pub fn rename(new_name: Text) { @saved.change(it => it.name = copy new_name) }
 fn settle() {
   skip_acting()
   @edits.clear()
+  @is_winding = false
 }
 
 pub fn edit_tape(change: Edit) {
@@ -82,10 +86,13 @@ pub fn edit_tape(change: Edit) {
     :splice(stretch, gap) => it.tape.splice(stretch, gap)
   })
 
-  if @life.tape != before { @edits.record(before) }
+  if @life.tape == before { return }
+  if not (@is_winding and change is :wind(_)) { @edits.record(before) }
+  @is_winding = change is :wind(_)
 }
 
 pub fn undo_edit() {
+  @is_winding = false
   var restored = copy @life.tape
   if @edits.undo(edit restored) { @saved.change(it => it.tape = copy restored) }
 }
