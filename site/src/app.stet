@@ -1,5 +1,7 @@
 // The Cassette Pet, whose whole memory is one short loop of tape.
+import widgets/toasts
 import widgets/tooltips
+import ./album { Album }
 import ./cassette { Cassette }
 import ./diary { Diary, Narration }
 import ./mind { Mind }
@@ -22,7 +24,9 @@ view Page() {
         <Offers/>
       </section>
       <Workbench/>
+      <Album/>
     </main>
+    <toasts.ToastList/>
     <tooltips.Tooltips/>
   </div>
 }

@@ -44,3 +44,20 @@
 }
 
 .name:hover { background: rgb(39 64 143 / 0.07) }
+
+/* The stickers crowd together on the label as there come to be more of them. */
+.stickers {
+  --sticker: 6.4cqw;
+  position: absolute;
+  inset: 3.6cqw 11cqw auto 52cqw;
+  display: grid;
+  grid-auto-columns: minmax(0, 7cqw);
+  grid-auto-flow: column;
+  justify-content: end;
+}
+
+.stuck { rotate: -12deg; translate: 0 -1.6cqw }
+.stuck:nth-child(even) { rotate: 10deg; translate: 0 2.4cqw }
+
+@media (prefers-reduced-motion: no-preference) { .stuck { animation: slap 0.4s ease-in } }
+@keyframes slap { from { scale: 3; opacity: 0 } }

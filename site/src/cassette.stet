@@ -1,4 +1,5 @@
 // The picture of the cassette, with the loop of tape running round the pet's room.
+import ./album { Sticker }
 import ./belt
 import ./pencil { Pencil, degrees_per_moment }
 import ./pet
@@ -37,6 +38,9 @@ pub view Cassette() {
       }
       <Head/>
     </svg>
+    <div class="stickers">
+      for habit in pet.shown.stickers { <Sticker habit={habit} class="stuck"/> }
+    </div>
     <Pencil degrees={@travel * degrees_per_moment}/>
     <input
       class="name"

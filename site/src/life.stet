@@ -1,6 +1,7 @@
 // The pet's days. A Life is everything that's saved between visits.
 import json { Json }
 import ./activity { Activity }
+import ./habit { Habit }
 import ./tape { Position, Tape, keeps_protected }
 import ./turn { moments_per_turn }
 
@@ -25,6 +26,7 @@ pub type Life {
   pub tape: Tape,
   pub readonly day: Int,
   pub readonly diary: List<Entry>,
+  pub readonly stickers: List<Habit>,
 }
 
 pub Life is Json
@@ -35,7 +37,7 @@ pub data Beat { entry: Entry, is_odd: Bool, place: Position?, before: Life, afte
 pub fn Life.new() -> Life {
   var tape = Tape.blank()
   for activity in first_memories { tape.record(activity) }
-  Life { name: "Miso", tape, day: 1, diary: [] }
+  Life { name: "Miso", tape, day: 1, diary: [], stickers: [] }
 }
 
 pub fn Life.is_night(self) -> Bool { @diary.size >= moments_per_day }
@@ -78,10 +80,20 @@ fn Life.take_turn(edit self, opening: Activity?, cause: Cause) -> List<Beat> {
     entry = Entry { activity: step.activity, cause: if i == 0 { cause } else { :itself } }
     @tape = step.tape
     @diary.push(entry)
+    @stickers += Habit.all.filter(
+      habit => not @stickers.has(habit) and ends_with_habit(@diary, habit)
+    )
     beats.push(Beat { entry, is_odd: step.is_odd, place: step.place, before, after: self })
   }
 
   beats
+}
+
+fn ends_with_habit(diary: [Entry], habit: Habit) -> Bool {
+  if diary.size < habit.steps.size { return false }
+  ending = diary[diary.size - habit.steps.size..]
+  ending.map(entry => entry.activity) == habit.steps
+    and ending[1..].all(entry => entry.cause == :itself)
 }
 
 pub fn Life.wake(edit self) {

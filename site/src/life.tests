@@ -1,5 +1,5 @@
 import json
-import ./spelling { letters_of, spell }
+import ./spelling { letters_of, spell, tape_of }
 import ./tape { Gap, Stretch }
 
 fn diary_of(life: Life) -> Text { spell(life.diary.map(entry => entry.activity)) }
@@ -48,6 +48,24 @@ test "thunder takes the last turn of days 2, 5 and 8" {
   }
 
   expect storms == [2, 5, 8]
+}
+
+test "no sticker comes free with the tape that the pet arrives with" (offer: Activity?) {
+  var life = Life()
+  _ = life.play(offer)
+  expect life.stickers.is_empty()
+}
+
+test "a habit earns its sticker once, and only if the pet finishes it by itself" {
+  var life = Life()
+  life.tape = tape_of("mgd")
+  _ = life.play(:meal)
+  _ = life.play(:bath)
+  expect diary_of(life).starts_with("mgdb") and life.stickers.is_empty()
+  for _ in 0..2 {
+    _ = life.play(:dance)
+    expect life.stickers == [:disco_bath]
+  }
 }
 
 type Move = play(Activity?) | wake | wind(i8) | protect(Stretch) | splice(Stretch, Gap)
