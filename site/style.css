@@ -8,6 +8,7 @@
   --radius: 10px;
   --ink: #2b2029;
   --guard: #d9a521;
+  --hint: #e0349b;
   --record: #e0403c;
 }
 
@@ -50,6 +51,12 @@ main { display: grid; grid-template-columns: minmax(0, 1.3fr) minmax(0, 1fr); ga
 .desk :is(h1, h2, h3, p) { margin: 0 }
 .panel h2 { font-size: 1.15rem; font-weight: 800 }
 .care { justify-content: space-between }
+
+.desk .hinted { outline: 3px solid var(--hint); outline-offset: 0; z-index: 1; position: relative }
+.desk .hinted:focus-visible { outline-color: var(--foreground) }
+
+@media (prefers-reduced-motion: no-preference) { .hinted { animation: beckon 0.8s ease-in-out 6 alternate } }
+@keyframes beckon { to { outline-offset: 3px } }
 
 .swatch {
   display: inline-grid;

@@ -1,6 +1,7 @@
 // The stickers that the pet has earned, and those that it still could.
 import icons { Icon }
 import widgets/toasts
+import ./coach
 import ./habit { Habit }
 import ./pet
 import ./words { Chip }
@@ -49,6 +50,17 @@ view Card(habit: Habit) {
         }
       </div>
     </div>
+    if not @is_earned {
+      <button
+        class="ghost icon"
+        aria-label="Hint for {habit.title}"
+        data-tip="Show me how"
+        aria-pressed={coach.goal == habit}
+        on.click={coach.choose(habit)}
+      >
+        <Icon name={icons.lightbulb}/>
+      </button>
+    }
   </li>
 }
 

@@ -1,6 +1,7 @@
 // The buttons that start a turn. Each one shows the habit that it would set off.
 import icons { Icon }
 import ./activity { Activity }
+import ./coach
 import ./mind
 import ./pet
 import ./turn { Step }
@@ -24,6 +25,7 @@ view Offer(offer: Activity?) {
   <div on.pointerenter={mind.consider(offer)} on.pointerleave={mind.consider(none)}>
     <button
       class="offer plain is-{@look.name}"
+      class.hinted={coach.points_at_offer(@look)}
       aria-label={words.offer(@look)}
       aria-describedby="habit-{@look.name}"
       disabled={pet.life.is_night()}

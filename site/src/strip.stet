@@ -4,6 +4,7 @@ import page
 import extra/sortable/dragging
 import widgets/list_keys
 import ./bench
+import ./coach
 import ./mind
 import ./pet
 import ./tape { Gap, Memory, Position }
@@ -109,6 +110,7 @@ view Cell(position: Position, memory: Memory) {
     <button
       id="moment-{position}"
       class="plain"
+      class.hinted={coach.points_at_moment(position)}
       aria-label="{words.label(memory)}{@state}"
       aria-pressed={@is_selected}
       tabindex={if position == @tab_stop { 0 } else { -1 }}

@@ -1,11 +1,12 @@
 // The workbench, with the unrolled tape and the tools that change it.
 import icons { Icon }
 import ./bench
+import ./coach { Coach }
 import ./pet
 import ./strip { Legend, Strip }
 
 pub view Workbench() {
-  <section class="panel workbench" aria-label="Workbench">
+  <section id="workbench" class="panel workbench" aria-label="Workbench">
     <div class="top">
       <h2>"The tape, unrolled"</h2>
       <p class="advice" aria-live="polite">{bench.advice()}</p>
@@ -15,6 +16,7 @@ pub view Workbench() {
       <Tools/>
       <Legend/>
     </div>
+    <Coach/>
   </section>
 }
 

@@ -1,0 +1,41 @@
+import ./life { Life }
+import ./spelling { tape_of }
+
+test "the hint goes to the run that the pet would really follow" {
+  expect next_hint(tape_of("dsbmdgc"), :disco_bath) == :splice(2, 4)
+  expect next_hint(tape_of("dsmdbgc"), :disco_bath) == :ready
+  expect next_hint(tape_of("dsmdgc"), :disco_bath) == :record(:bath)
+}
+
+test "nothing can be taught on a tape that's all protected" {
+  var tape = tape_of("dsb")
+  tape.set_protected(Stretch { first: 0, last: 35 }, true)
+  expect next_hint(tape, :disco_bath) == :unprotect
+}
+
+// Returns whether the sticker was earned within a dozen moves.
+fn follow_hints(edit life: Life, habit: Habit) -> Bool {
+  for _ in 0..12 {
+    life.wake()
+    match next_hint(life.tape, habit) {
+      :ready => _ = life.play(habit.steps[0])
+      :record(activity) => _ = life.play(activity)
+      :splice(moved, after) => life.tape.splice(Stretch { first: moved, last: moved }, after + 1)
+      :unprotect => return false
+    }
+
+    if life.stickers.has(habit) { return true }
+  }
+
+  false
+}
+
+test "following the hints earns every sticker, however the pet was raised" (offers: [Activity?]) {
+  var life = Life()
+  for offer in offers {
+    life.wake()
+    _ = life.play(offer)
+  }
+
+  for habit in Habit.all { expect follow_hints(edit life, habit) }
+}
