@@ -1,4 +1,5 @@
 import test_tabs { BrowserTab, css, open_tab, wait }
+import ./reading { moment, open_with }
 
 with test_tabs
 
@@ -48,4 +49,15 @@ test "the name on the label is kept" {
   tab.type("Name", "Dolby")
   tab.reload()
   expect tab.value("Name") == "Dolby"
+}
+
+test "a tape full of frights makes it nervous, until one is recorded over" {
+  tab = open_with("mgcnffffsfffb")
+  expect tab.is_visible("With 7 frights on its tape, Miso is a nervous wreck.")
+  expect tab.count(css("[data-hat=fright]")) == 1
+  tab.click(moment(4))
+  tab.click("Wind to here")
+  tab.click("Feed")
+  wait(10s)
+  expect tab.is_visible("Miso is waiting for you.") and tab.count(css("[data-hat]")) == 0
 }

@@ -1,5 +1,6 @@
 // The pet itself. It's drawn with its feet at the origin, and creature.css makes it move.
 import ./activity { Activity }
+import ./hats { Hat }
 import ./props
 
 type Eyes = open | happy | shut | wide | upward
@@ -21,7 +22,7 @@ table face(pose: Pose) -> (Eyes, Mouth) {
   :doing(:daydream) => (:upward, :round)
 }
 
-pub view Creature(pose: Pose) {
+pub view Creature(pose: Pose, hat: Activity?) {
   live activity: Activity? = if pose is :doing(it) { it } else { none }
 
   <g class="creature" data-doing={@activity?.name} transform="translate(500 480)">
@@ -29,6 +30,7 @@ pub view Creature(pose: Pose) {
     <g class="figure">
       <Body/>
       <Face eyes={face(pose).0} mouth={face(pose).1}/>
+      if hat is some(favorite) { <Hat activity={favorite}/> }
     </g>
     if @activity is some(doing) { <props.InFront activity={doing}/> }
   </g>

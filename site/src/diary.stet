@@ -55,13 +55,15 @@ pub view Narration() {
 }
 
 fn between_turns() -> Text {
-  if pet.life.day == 1 and pet.life.diary.is_empty() {
+  state = if pet.temperament is some(it) {
+    "With {it.count} {it.activity.name}s on its tape, {pet.name} is {words.character(it.activity)}."
+  } else if pet.life.day == 1 and pet.life.diary.is_empty() {
     "Pick something to do with {pet.name}. It will do two more things by itself, from memory."
-  } else if life.is_stormy(pet.life.day) {
-    "{pet.name} is waiting for you. A storm will come this evening."
   } else {
     "{pet.name} is waiting for you."
   }
+
+  if life.is_stormy(pet.life.day) { "{state} A storm will come this evening." } else { state }
 }
 
 fn at_night() -> Text {

@@ -5,6 +5,7 @@ import extra/undo
 import ./activity { Activity }
 import ./life { Beat, Life }
 import ./tape { Gap, Stretch, Tape }
+import ./temperament { temperament_of }
 
 const thinking_time = 1s
 const acting_time = 1.8s
@@ -33,6 +34,8 @@ pub live shown = match @scene {
   :thinking(beat) => beat.before
   :acting(beat) => beat.after
 }
+
+pub live temperament = temperament_of(@shown.tape)
 
 pub live name = if @life.name.is_blank() { "Your pet" } else { @life.name.trim() }
 

@@ -28,7 +28,7 @@ pub view Room() {
     <path fill="url(#wallpaper)" d={belt.outline}/>
     <rect class="floor" y="450" width="1000" height="100"/>
     <ellipse class="rug" cx="500" cy="480" rx="170" ry="22"/>
-    <Creature pose={@pose}/>
+    <Creature pose={@pose} hat={pet.temperament?.activity}/>
     if pet.scene is :thinking(beat) { <Thought activity={beat.entry.activity}/> }
   </g>
 }

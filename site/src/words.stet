@@ -29,6 +29,19 @@ pub table does(activity: Activity) -> Str {
   :daydream => "daydreams"
 }
 
+// What a pet is called when this fills its tape.
+pub table character(activity: Activity) -> Str {
+  :meal     => "a glutton"
+  :game     => "an athlete"
+  :dance    => "a party animal"
+  :song     => "a pop star"
+  :bath     => "a water baby"
+  :nap      => "a sleepyhead"
+  :cuddle   => "a softie"
+  :fright   => "a nervous wreck"
+  :daydream => "a dreamer"
+}
+
 // Blank tape was never recorded, so it has no number worth showing.
 pub fn label(memory: Memory) -> Text {
   if memory.number > 0 { "{memory.activity.name} #{memory.number}" } else { "blank tape" }
