@@ -34,6 +34,7 @@
 .desk > header { display: flex; flex-wrap: wrap; align-items: baseline; gap: 2px 16px; margin-bottom: 12px }
 .desk > header h1 { font-size: 1.6rem; font-weight: 800; letter-spacing: -0.02em }
 .desk > header p { color: var(--muted-foreground) }
+.controls { display: flex; align-self: center; gap: 2px; margin-left: auto }
 
 main { display: grid; grid-template-columns: minmax(0, 1.3fr) minmax(0, 1fr); gap: 16px 20px }
 

@@ -1,4 +1,5 @@
 // The Cassette Pet, whose whole memory is one short loop of tape.
+import icons { Icon }
 import widgets/toasts
 import widgets/tooltips
 import ./album { Album }
@@ -6,15 +7,14 @@ import ./cassette { Cassette }
 import ./diary { Diary, Narration }
 import ./mind { Mind }
 import ./offers { Offers }
+import ./pet
 import ./room
+import ./sound
 import ./tools { Workbench }
 
 view Page() {
   <div class="desk" class.dark={room.is_dark}>
-    <header>
-      <h1>"The Cassette Pet"</h1>
-      <p>"All it knows is on one short loop of tape."</p>
-    </header>
+    <Masthead/>
     <main>
       <Cassette/>
       <section class="panel care" aria-label="Today">
@@ -29,4 +29,32 @@ view Page() {
     <toasts.ToastList/>
     <tooltips.Tooltips/>
   </div>
+}
+
+view Masthead() {
+  <header>
+    <h1>"The Cassette Pet"</h1>
+    <p>"All it knows is on one short loop of tape."</p>
+    <div class="controls">
+      <button
+        class="ghost"
+        on.click={if pet.replay.running { pet.skip_acting() } else { pet.replay() }}
+      >
+        if pet.replay.running {
+          <Icon name={icons.square}/>"Stop"
+        } else {
+          <Icon name={icons.play}/>"Play the tape"
+        }
+      </button>
+      <button
+        class="ghost icon"
+        aria-label="Mute"
+        data-tip="Mute"
+        aria-pressed={sound.is_muted}
+        on.click={sound.toggle()}
+      >
+        <Icon name={if sound.is_muted { icons.volume_x } else { icons.volume_2 }}/>
+      </button>
+    </div>
+  </header>
 }

@@ -1,10 +1,10 @@
-import test_tabs { BrowserTab, css, open_tab, wait }
-import ./reading { moment, open_with }
+import test_tabs { BrowserTab, css, wait }
+import ./reading { cells, moment, open_page, open_with, strip }
 
 with test_tabs
 
 test "what the pet does is recorded on the loop, and is still there after a reload" {
-  tab = open_tab("/")
+  tab = open_page()
   expect tab.count(css(".frame")) == 36 and tab.count(css(".frame.is-daydream")) == 12
   tab.click("Dance")
   tab.reload()
@@ -13,7 +13,7 @@ test "what the pet does is recorded on the loop, and is still there after a relo
 }
 
 test "after four turns nothing can be offered until the pet is woken" {
-  tab = open_tab("/")
+  tab = open_page()
   for _ in 0..4 { tab.click("Feed") }
   wait(10s)
   expect tab.is_disabled("Feed")
@@ -24,7 +24,7 @@ test "after four turns nothing can be offered until the pet is woken" {
 fn doing(tab: BrowserTab) -> Text? { tab.attribute(css(".creature"), "data-doing") }
 
 test "a turn is acted out a moment at a time, and the pet thinks before each of its own" {
-  tab = open_tab("/")
+  tab = open_page()
   tab.click("Dance")
   expect doing(tab) == "dance" and tab.count(css(".frame.is-daydream")) == 11
   wait(2s)
@@ -38,14 +38,14 @@ test "a turn is acted out a moment at a time, and the pet thinks before each of 
 }
 
 test "a new offer cuts the acting short, and loses no moment" {
-  tab = open_tab("/")
+  tab = open_page()
   tab.click("Dance")
   tab.click("Bathe")
   expect doing(tab) == "bath" and tab.count(css(".frame.is-daydream")) == 8
 }
 
 test "the name on the label is kept" {
-  tab = open_tab("/")
+  tab = open_page()
   tab.type("Name", "Dolby")
   tab.reload()
   expect tab.value("Name") == "Dolby"
@@ -60,4 +60,31 @@ test "a tape full of frights makes it nervous, until one is recorded over" {
   tab.click("Feed")
   wait(10s)
   expect tab.is_visible("Miso is waiting for you.") and tab.count(css("[data-hat]")) == 0
+}
+
+test "playing the tape goes once round from the head, and records nothing" {
+  set_time_limit(120s)
+  tab = open_with("mgf")
+  tab.click("Wind back")
+  tab.click("Play the tape")
+  expect doing(tab) == "fright" and cells(tab, ".sounding") == [2]
+  wait(12s)
+  expect doing(tab) == "meal"
+  wait(1s)
+  expect doing(tab) is none and strip(tab) == "mgf" and cells(tab, ":has(.head)") == [2]
+}
+
+test "an offer stops the tape from playing" {
+  tab = open_with("mgf")
+  tab.click("Play the tape")
+  tab.click("Sing")
+  wait(1s)
+  expect doing(tab) == "song" and tab.is_visible("Play the tape")
+}
+
+test "the sound stays muted after a reload" {
+  tab = open_page()
+  tab.click("Mute")
+  tab.reload()
+  expect tab.attribute("Mute", "aria-pressed") == "true"
 }

@@ -1,5 +1,5 @@
-import test_tabs { css, open_tab, wait }
-import ./reading { cells, moment, open_with, strip }
+import test_tabs { css, wait }
+import ./reading { cells, moment, open_page, open_with, strip }
 
 with test_tabs
 
@@ -59,7 +59,7 @@ test "with the whole tape protected, the page says that nothing is recorded" {
 }
 
 test "picking a moment twice, or playing a turn, clears the selection" {
-  tab = open_tab("/")
+  tab = open_page()
   tab.click(moment(3))
   expect tab.is_enabled("Protect")
   tab.click(moment(3))
@@ -83,7 +83,7 @@ test "Undo takes back edits, but never a turn" {
 
 test "two tabs share the pet, and neither can undo the other's work" {
   one = open_with("mgf")
-  other = open_tab("/")
+  other = open_page()
   one.click("Wind back")
   other.click("Feed")
   one.click(moment(0))
@@ -94,7 +94,7 @@ test "two tabs share the pet, and neither can undo the other's work" {
 }
 
 test "the arrow keys go round the loop" {
-  tab = open_tab("/")
+  tab = open_page()
   tab.press_in(moment(0), "left")
   expect tab.is_focused(moment(35))
 }

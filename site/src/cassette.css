@@ -1,5 +1,5 @@
 .cassette { position: relative; container-type: inline-size; user-select: none }
-.cassette > svg { display: block; width: 100%; filter: drop-shadow(0 12px 14px rgb(30 20 20 / 0.25)) }
+.cassette > svg { display: block; width: 100%; border-radius: 3.8cqw; box-shadow: 0 10px 22px rgb(30 20 20 / 0.22) }
 
 .plastic { fill: #23767c }
 .shell-edge { fill: #14494f }
@@ -21,12 +21,11 @@
 .frame > path { fill: none }
 .frame :global(svg) { width: 24px; height: 24px }
 .frame .color { stroke: var(--tint); stroke-width: 46; stroke-dasharray: 0.94 35.06; transition: stroke 0.4s }
-.frame .guard { stroke-width: 62; stroke-dasharray: 1.01 34.99 }
-.protected .guard { stroke: var(--guard) }
+.frame .guard { stroke: var(--guard); stroke-width: 62; stroke-dasharray: 1.01 34.99 }
 
 .metal { fill: #d5dedd; stroke: #14494f; stroke-width: 3; stroke-linejoin: round }
 .lamp { fill: #8d3b3b; transition: fill 0.2s }
-.lamp.lit { fill: #ff3b30; filter: drop-shadow(0 0 8px #ff3b30) }
+.lamp.lit { fill: #ff3b30; stroke: #ff3b3055; stroke-width: 12 }
 .head-label { fill: #3c5254; font: 800 20px var(--font-heading); text-anchor: middle; letter-spacing: 2px }
 
 .name {

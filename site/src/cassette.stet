@@ -7,13 +7,19 @@ import ./room { Room }
 import ./tape { Memory }
 import ./words
 
+live head = if pet.scene is :replaying(position) {
+  tape.along(position, 1)
+} else {
+  pet.shown.tape.head
+}
+
 // Where the head is drawn. It glides after the real one, so that the tape is seen to move.
-var travel = F64(pet.shown.tape.head)
+var travel = F64(@head)
 
 task follow_head {
-  restart on pet.shown.tape.head
+  restart on @head
 
-  target = F64(pet.shown.tape.head)
+  target = F64(@head)
   var last_frame = await Window.next_frame()
   while belt.shortest_way(@travel, target).abs() > 0.01
       and not Window.matches_media("(prefers-reduced-motion: reduce)") {
@@ -102,12 +108,14 @@ view Frame(memory: Memory, place: F64) {
   live center = belt.point_at(place + 0.5)
 
   <g class="frame is-{memory.activity.name}" class.protected={memory.is_protected}>
-    <path
-      class="guard"
-      d={belt.outline}
-      pathLength={belt.moments}
-      stroke-dashoffset={-belt.wrapped(place)}
-    />
+    if memory.is_protected {
+      <path
+        class="guard"
+        d={belt.outline}
+        pathLength={belt.moments}
+        stroke-dashoffset={-belt.wrapped(place)}
+      />
+    }
     <path
       class="color"
       d={belt.outline}

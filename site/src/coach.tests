@@ -1,10 +1,10 @@
-import test_tabs { css, open_tab, wait }
-import ./reading { cells, moment, open_with }
+import test_tabs { css, wait }
+import ./reading { cells, moment, open_page, open_with }
 
 with test_tabs
 
 test "a new owner who does as the hints say gets the first sticker" {
-  tab = open_tab("/")
+  tab = open_page()
   expect tab.is_visible("Splice bath #16 in after dance #19.")
     and cells(tab, ":has(.hinted)") == [15, 18]
   tab.click(moment(15))

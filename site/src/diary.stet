@@ -38,6 +38,7 @@ pub view Narration() {
     <p role="status">
       match pet.scene {
         :resting => if pet.life.is_night() { {at_night()} } else { {between_turns()} }
+        :replaying(_) => "This is everything that {pet.name} remembers."
         :thinking(_) => "{pet.name} searches the tape for a time like this…"
         :acting(beat) => "{story_of(beat)}"
       }

@@ -14,7 +14,7 @@ pub fn consider(offer: Activity?) { @considered = offer }
 
 // The tape from which the pet made its present choice, or else will make its next one.
 live tape_in_mind: Tape = match pet.scene {
-  :resting => if @considered is none {
+  :resting | :replaying(_) => if @considered is none {
     pet.life.tape
   } else {
     turn.play_out(pet.life.tape, @considered)[0].tape

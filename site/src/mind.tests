@@ -1,5 +1,5 @@
-import test_tabs { css, open_tab, role, wait }
-import ./reading { chips, open_with }
+import test_tabs { css, role, wait }
+import ./reading { chips, open_page, open_with }
 
 with test_tabs
 
@@ -20,7 +20,7 @@ test "pointing at an offer shows what it would bring to mind, and records nothin
 }
 
 test "a button shows just what the pet goes on to do" {
-  tab = open_tab("/")
+  tab = open_page()
   expect chips(tab, "#habit-bath") == "meal song"
     and chips(tab, "#habit-daydream") == "song dance game"
   tab.click("Bathe")
@@ -32,14 +32,15 @@ test "a button shows just what the pet goes on to do" {
 }
 
 test "a double click is one turn" {
-  tab = open_tab("/")
+  tab = open_page()
   tab.double_click("Feed")
   wait(10s)
   expect tab.count(css(".diary [role=img]")) == 3
 }
 
 test "a storm is forecast the night before, and takes the last turn" {
-  tab = open_tab("/")
+  set_time_limit(120s)
+  tab = open_page()
   for _ in 0..4 { tab.click("Leave be") }
   tab.click("Skip")
   expect tab.is_visible("Night 1") and tab.has_text(css(".narration"), "Tomorrow will be stormy.")
@@ -53,7 +54,7 @@ test "a storm is forecast the night before, and takes the last turn" {
 }
 
 test "a double click on Skip doesn't skip the night too" {
-  tab = open_tab("/")
+  tab = open_page()
   for _ in 0..4 { tab.click("Feed") }
   tab.double_click("Skip")
   expect tab.is_visible("Night 1")

@@ -13,6 +13,6 @@
 .pencil:hover, .held { outline: 2px dashed rgb(140 110 80 / 0.7); outline-offset: -2.5cqw }
 .held { cursor: grabbing }
 
-svg { display: block; width: 100%; pointer-events: none; filter: drop-shadow(2px 4px 2px rgb(0 0 0 / 0.3)) }
+svg { display: block; width: 100%; pointer-events: none }
 g { stroke: var(--ink); stroke-width: 3.5; stroke-linejoin: round }
 .facet { stroke: #d99a12; stroke-width: 2 }

@@ -1,5 +1,5 @@
-import test_tabs { BrowserTab, css, open_tab, wait }
-import ./reading { cells, open_with, strip }
+import test_tabs { BrowserTab, css, wait }
+import ./reading { cells, open_page, open_with, strip }
 
 with test_tabs
 
@@ -31,7 +31,7 @@ test "the pencil winds back counterclockwise, and on clockwise, until it's let g
 }
 
 test "one Undo takes back all of a spell of winding" {
-  tab = open_tab("/")
+  tab = open_page()
   turn_through(tab, [12, 10, 8, 7])
   tab.click("Undo")
   expect cells(tab, ":has(.head)") == [24] and tab.is_disabled("Undo")

@@ -4,13 +4,15 @@ import storage
 import extra/undo
 import ./activity { Activity }
 import ./life { Beat, Life }
-import ./tape { Gap, Stretch, Tape }
+import ./sound
+import ./tape { Gap, Position, Stretch, Tape }
 import ./temperament { temperament_of }
 
 const thinking_time = 1s
 const acting_time = 1.8s
+const note_time = 350ms
 
-pub type Scene = resting | thinking(Beat) | acting(Beat)
+pub type Scene = resting | thinking(Beat) | acting(Beat) | replaying(Position)
 
 pub type Edit = wind(Int) | set_protected(Stretch, Bool) | splice(Stretch, Gap)
 
@@ -30,7 +32,7 @@ pub live life = @saved.value
 
 // The life as far as it has been acted out, which is what the page draws.
 pub live shown = match @scene {
-  :resting => @life
+  :resting | :replaying(_) => @life
   :thinking(beat) => beat.before
   :acting(beat) => beat.after
 }
@@ -55,13 +57,30 @@ action act_out(beats: List<Beat>) {
     }
 
     @scene = :acting(beat)
+    sound.play_note(beat.entry.activity)
     await sleep(acting_time)
   }
 
   @scene = :resting
 }
 
+// Plays the whole loop once, starting at the head, and records nothing.
+pub action replay() {
+  restart if running
+
+  act_out.stop()
+  for step in 0..tape.length {
+    position = tape.along(@life.tape.head, step)
+    @scene = :replaying(position)
+    sound.play_note(@life.tape.moments[position].activity)
+    await sleep(note_time)
+  }
+
+  @scene = :resting
+}
+
 pub fn skip_acting() {
+  replay.stop()
   act_out.stop()
   @scene = :resting
 }
@@ -92,6 +111,9 @@ pub fn edit_tape(change: Edit) {
   if @life.tape == before { return }
   if not (@is_winding and change is :wind(_)) { @edits.record(before) }
   @is_winding = change is :wind(_)
+  if @is_winding {
+    sound.play_note(@life.tape.moments[@life.tape.head].activity)
+  }
 }
 
 pub fn undo_edit() {

@@ -1,8 +1,17 @@
 // Helps page tests to set up a tape, and to read back what's drawn.
 import json
-import test_tabs { BrowserTab, css, open_blank_tab }
+import test_tabs { BrowserTab, css, open_blank_tab, open_tab }
 import ./life { Life }
 import ./spelling { tape_of }
+
+// The pet is always moving, so at the full frame rate a test would spend its time painting.
+const frame_rate = 5
+
+pub fn open_page() -> BrowserTab {
+  tab = open_tab("/")
+  tab.set_frame_rate(frame_rate)
+  tab
+}
 
 // Opens the page on a new pet that has these letters on its tape.
 pub fn open_with(letters: Str) -> BrowserTab {
@@ -11,6 +20,7 @@ pub fn open_with(letters: Str) -> BrowserTab {
   tab = open_blank_tab()
   tab.store(:local, "cassette-pet", json.encode(life))
   tab.visit("/")
+  tab.set_frame_rate(frame_rate)
   tab
 }
 

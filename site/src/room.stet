@@ -5,10 +5,11 @@ import ./creature { Creature, Pose }
 import ./pet
 import ./words
 
-pub live is_dark = pet.scene is :resting and pet.life.is_night()
+pub live is_dark = pet.scene is :resting | :replaying(_) and pet.life.is_night()
 
 live pose: Pose = match pet.scene {
   :resting => if @is_dark { :doing(:nap) } else { :idle }
+  :replaying(position) => :doing(pet.life.tape.moments[position].activity)
   :thinking(_) => :pondering
   :acting(beat) => :doing(beat.entry.activity)
 }
@@ -34,9 +35,9 @@ pub view Room() {
 }
 
 view Thought(activity: Activity) {
-  <g class="thought is-{activity.name}" transform="translate(646 254)">
-    <circle cx="-52" cy="58" r="6"/>
-    <circle cx="-37" cy="42" r="9"/>
+  <g class="thought is-{activity.name}" transform="translate(360 254)">
+    <circle cx="52" cy="58" r="6"/>
+    <circle cx="37" cy="42" r="9"/>
     <circle r="40"/>
     <g transform="translate(-24 -24) scale(2)"><words.Symbol activity={activity}/></g>
   </g>

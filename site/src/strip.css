@@ -30,6 +30,8 @@
 .cell button[aria-pressed="true"] { translate: 0 -4px; box-shadow: inset 0 0 0 2px white, 0 0 0 2px var(--ink) }
 .strip:has([aria-pressed="true"]) button[aria-pressed="false"] { filter: saturate(0.8) brightness(0.88) }
 
+.sounding button { translate: 0 -6px; filter: brightness(1.15) }
+
 .at-risk::before { content: ""; position: absolute; inset: -9px 0 auto; height: 6px; background: var(--risk) }
 .matched-run::after { content: ""; position: absolute; inset: auto 0 -10px; height: 5px; background: var(--match) }
 

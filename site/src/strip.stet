@@ -102,6 +102,7 @@ view Cell(position: Position, memory: Memory) {
     class.accepting={bench.accepts(position + 1)}
     class.aimed-after={@aimed_gap == position + 1 and bench.accepts(position + 1)}
     class.aimed-before={@aimed_gap == 0 and position == 0 and bench.accepts(0)}
+    class.sounding={pet.scene is :replaying(sounding) and sounding == position}
     class.at-risk={@is_at_risk}
     class.matched-run={@matched.has(position)}
     class.sequel={mind.best_run?.sequel() == position}

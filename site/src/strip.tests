@@ -1,4 +1,4 @@
-import test_tabs { BrowserTab, css, open_tab, wait }
+import test_tabs { BrowserTab, css, wait }
 import ./reading { cells, chips, moment, open_with, strip }
 
 with test_tabs
