@@ -27,6 +27,7 @@
   min-height: 100dvh;
   padding: 14px max(12px, (100% - 1200px) / 2) 40px;
   color: var(--foreground);
+  overflow-wrap: anywhere;
   background: light-dark(#f5e8d0, #17162b);
   transition: background-color 0.8s;
 }
@@ -49,7 +50,7 @@ main { display: grid; grid-template-columns: minmax(0, 1.3fr) minmax(0, 1fr); ga
   transition: background-color 0.8s;
 }
 
-.desk :is(h1, h2, h3, p) { margin: 0 }
+:is(.desk > header, .panel) :is(h1, h2, h3, p) { margin: 0 }
 .panel h2 { font-size: 1.15rem; font-weight: 800 }
 .care { justify-content: space-between }
 
@@ -58,6 +59,8 @@ main { display: grid; grid-template-columns: minmax(0, 1.3fr) minmax(0, 1fr); ga
 
 @media (prefers-reduced-motion: no-preference) { .hinted { animation: beckon 0.8s ease-in-out 6 alternate } }
 @keyframes beckon { to { outline-offset: 3px } }
+
+dialog.guide { width: 36rem }
 
 .swatch {
   display: inline-grid;

@@ -1,10 +1,13 @@
 // The Cassette Pet, whose whole memory is one short loop of tape.
 import icons { Icon }
+import widgets/dialog
 import widgets/toasts
 import widgets/tooltips
 import ./album { Album }
 import ./cassette { Cassette }
 import ./diary { Diary, Narration }
+import ./guide { Guide }
+import ./keys
 import ./mind { Mind }
 import ./offers { Offers }
 import ./pet
@@ -12,9 +15,16 @@ import ./room
 import ./sound
 import ./tools { Workbench }
 
+var is_guide_open = false
+
 view Page() {
-  <div class="desk" class.dark={room.is_dark}>
+  <div class="desk" class.dark={room.is_dark} on.keydown={keys.press(event)}>
     <Masthead/>
+    if pet.is_unreadable {
+      <p class="alert warning" role="alert">
+        "The saved tape couldn't be read, so this is a new pet."
+      </p>
+    }
     <main>
       <Cassette/>
       <section class="panel care" aria-label="Today">
@@ -26,6 +36,8 @@ view Page() {
       <Workbench/>
       <Album/>
     </main>
+    if @is_guide_open { <Guide on.close={@is_guide_open = false}/> }
+    <dialog.ConfirmDialog/>
     <toasts.ToastList/>
     <tooltips.Tooltips/>
   </div>
@@ -54,6 +66,9 @@ view Masthead() {
         on.click={sound.toggle()}
       >
         <Icon name={if sound.is_muted { icons.volume_x } else { icons.volume_2 }}/>
+      </button>
+      <button class="ghost" on.click={@is_guide_open = true}>
+        <Icon name={icons.book_open}/>"How it works"
       </button>
     </div>
   </header>

@@ -17,7 +17,7 @@ test "after four turns nothing can be offered until the pet is woken" {
   for _ in 0..4 { tab.click("Feed") }
   wait(10s)
   expect tab.is_disabled("Feed")
-  tab.click("Wake Miso")
+  tab.click("Wake up")
   expect tab.is_enabled("Feed") and tab.is_visible("Day 2")
 }
 
@@ -87,4 +87,48 @@ test "the sound stays muted after a reload" {
   tab.click("Mute")
   tab.reload()
   expect tab.attribute("Mute", "aria-pressed") == "true"
+}
+
+test "starting a new pet asks first" {
+  tab = open_with("mgf")
+  tab.click("Wind back")
+  tab.click("How it works")
+  tab.click("Start a new pet")
+  tab.click("Cancel")
+  tab.click("Back to Miso")
+  expect strip(tab) == "mgf"
+  tab.click("How it works")
+  tab.click("Start a new pet")
+  tab.click("Say goodbye")
+  expect strip(tab) == "mgbcnsdgmcfcsngbmsdcgmcn" and tab.is_disabled("Undo")
+  expect tab.count(css("dialog")) == 0
+}
+
+test "a saved tape that has lost a moment is set aside, and not used" {
+  tab = open_with("mgf")
+  saved = tab.stored(:local, "cassette-pet") else panic("nothing was saved")
+  damaged = saved.replace(`{"activity":"game","number":2,"is_protected":false},`, "")
+  expect damaged != saved
+  tab.store(:local, "cassette-pet", damaged)
+  tab.reload()
+  expect strip(tab) == "mgbcnsdgmcfcsngbmsdcgmcn"
+  expect tab.is_visible("The saved tape couldn't be read, so this is a new pet.")
+  tab.click("Wind back")
+  expect tab.stored(:local, "cassette-pet.unread") == damaged
+}
+
+test "it fits a phone, even with a long name" {
+  tab = open_page()
+  tab.resize(360, 740)
+  tab.type("Name", "W".repeat(14))
+  for _ in 0..4 { tab.click("Leave be") }
+  tab.click("Skip")
+  expect not tab.overflows_horizontally(css("html"))
+}
+
+test "clicking about at random breaks nothing" {
+  set_time_limit(120s)
+  tab = open_page()
+  tab.run_random_steps(80)
+  expect tab.count(css(".cell")) == 36
 }

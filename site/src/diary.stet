@@ -45,7 +45,7 @@ pub view Narration() {
     </p>
     if room.is_dark {
       <button class="primary" on.click={pet.wake()}>
-        <Icon name={icons.sun}/>"Wake {pet.name}"
+        <Icon name={icons.sun}/>"Wake up"
       </button>
     } else if pet.scene is not :resting {
       <button class="ghost small" on.click={pet.skip_acting()}>

@@ -44,7 +44,7 @@ test "a storm is forecast the night before, and takes the last turn" {
   for _ in 0..4 { tab.click("Leave be") }
   tab.click("Skip")
   expect tab.is_visible("Night 1") and tab.has_text(css(".narration"), "Tomorrow will be stormy.")
-  tab.click("Wake Miso")
+  tab.click("Wake up")
   expect tab.is_visible(role(:img, "thunder to come"))
   for _ in 0..3 { tab.click("Feed") }
   wait(8s)

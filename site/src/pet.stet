@@ -29,6 +29,7 @@ pub live can_undo = @edits.can_undo()
 pub var scene = Scene.resting
 
 pub live life = @saved.value
+pub live is_unreadable = @saved.is_unreadable
 
 // The life as far as it has been acted out, which is what the page draws.
 pub live shown = match @scene {
@@ -88,6 +89,11 @@ pub fn skip_acting() {
 pub fn wake() {
   skip_acting()
   @saved.change(it => it.wake())
+}
+
+pub fn start_over() {
+  settle()
+  @saved.set(Life())
 }
 
 pub fn rename(new_name: Text) { @saved.change(it => it.name = copy new_name) }

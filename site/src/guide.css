@@ -1,0 +1,3 @@
+h2 { outline: none }
+p, ul { margin-block: 10px; color: var(--foreground) }
+footer { display: flex; flex-wrap: wrap; justify-content: space-between; gap: 8px; margin-top: 16px }

@@ -1,0 +1,20 @@
+import test_tabs
+import ./reading { cells, moment, open_with, strip }
+
+with test_tabs
+
+test "the tape can be spliced, protected and wound from the keyboard" {
+  tab = open_with("dsmgb")
+  tab.press_in(moment(4), "enter")
+  for key in ["x", "home", "enter", "p", "[", "[", "]"] { tab.press(key) }
+  expect strip(tab) == "dBsmg" and cells(tab, ":has(.head)") == [4]
+  for _ in 0..3 { tab.press("ctrl+z") }
+  expect strip(tab) == "dsmgb" and cells(tab, ":has(.head)") == [5]
+}
+
+test "typing a name doesn't set off a shortcut" {
+  tab = open_with("dsmgb")
+  tab.click(moment(4))
+  tab.press_in("Name", "p")
+  expect strip(tab) == "dsmgb"
+}
