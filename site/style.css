@@ -27,7 +27,6 @@
   min-height: 100dvh;
   padding: 14px max(12px, (100% - 1200px) / 2) 40px;
   color: var(--foreground);
-  overflow-wrap: anywhere;
   background: light-dark(#f5e8d0, #17162b);
   transition: background-color 0.8s;
 }
@@ -51,10 +50,12 @@ main { display: grid; grid-template-columns: minmax(0, 1.3fr) minmax(0, 1fr); ga
 }
 
 :is(.desk > header, .panel) :is(h1, h2, h3, p) { margin: 0 }
+/* A sentence may have a long name in it. */
+.panel p { overflow-wrap: anywhere }
 .panel h2 { font-size: 1.15rem; font-weight: 800 }
 .care { justify-content: space-between }
 
-.desk .hinted { outline: 3px solid var(--hint); outline-offset: 0; z-index: 1; position: relative }
+.desk .hinted { outline: 3.5px solid var(--hint); outline-offset: 0; z-index: 1; position: relative }
 .desk .hinted:focus-visible { outline-color: var(--foreground) }
 
 @media (prefers-reduced-motion: no-preference) { .hinted { animation: beckon 0.8s ease-in-out 6 alternate } }

@@ -25,7 +25,11 @@ pub view Album() {
       <h2>"Odd habits"</h2>
       <p>
         <strong>"{pet.shown.stickers.size} of {Habit.all.size} stickers."</strong>
-        " Start one off, and have {pet.name} finish it by itself."
+        if pet.shown.stickers.size == Habit.all.size {
+          " {pet.name} is as odd as a pet can be."
+        } else {
+          " Start one off, and have {pet.name} finish it by itself."
+        }
       </p>
     </div>
     <ul>

@@ -1,4 +1,4 @@
-.cassette { position: relative; container-type: inline-size; user-select: none }
+.cassette { position: relative; align-self: center; container-type: inline-size; user-select: none }
 .cassette > svg { display: block; width: 100%; border-radius: 3.8cqw; box-shadow: 0 10px 22px rgb(30 20 20 / 0.22) }
 
 .plastic { fill: #23767c }

@@ -20,3 +20,6 @@ strong { display: block }
 @media (max-width: 480px), (901px <= width <= 1100px) {
   .mind { flex-direction: column; align-items: start; min-height: 136px }
 }
+
+/* On a phone this goes below the buttons, so that they and the pet are on the screen together. */
+@media (max-width: 480px) { .mind { order: 1; margin-top: 4px } }

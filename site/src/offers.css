@@ -1,4 +1,4 @@
-.offers { display: grid; grid-template-columns: repeat(3, 1fr); gap: 8px }
+.offers { display: grid; grid-template-columns: repeat(3, minmax(0, 1fr)); gap: 8px }
 
 .offer {
   display: grid;
@@ -16,10 +16,13 @@
 .offer:active:enabled { translate: 0 3px; box-shadow: none }
 .offer:disabled { opacity: 1; background: color-mix(in srgb, var(--tint) 14%, var(--sheet)); box-shadow: none }
 
-.verb { display: flex; align-items: center; gap: 6px; font-weight: 700; white-space: nowrap }
+.verb { display: flex; align-items: center; gap: 5px; font-weight: 700; white-space: nowrap }
 .verb :global(svg) { width: 18px; height: 18px }
 
 .habit { display: flex; align-items: center; gap: 3px; transition: opacity 0.3s }
 .habit small { margin-right: 2px; color: inherit }
-.odd { width: 13px; height: 13px }
 .busy .habit { opacity: 0.3 }
+
+/* The scissors sit on the corner of the next square, and take up no room. */
+.odd { z-index: 1; flex: none; width: 15px; height: 15px; margin: -17px -12px 0 -6px; padding: 2px }
+.odd { border-radius: 50%; color: white; background: var(--ink); stroke-width: 2.5 }

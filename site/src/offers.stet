@@ -36,7 +36,10 @@ view Offer(offer: Activity?) {
         if event.click_count != 2 { pet.play(offer) }
       }
     >
-      <span class="verb"><words.Symbol activity={@look}/>{words.offer(@look)}</span>
+      <span class="verb">
+        if offer is none { <Icon name={icons.eye}/> } else { <words.Symbol activity={@look}/> }
+        {words.offer(@look)}
+      </span>
       <span class="habit" id="habit-{@look.name}">
         if offer is not none { <small>"then"</small> }
         for i, step in @own_steps key i {

@@ -30,6 +30,7 @@
 .cell button[aria-pressed="true"] { translate: 0 -4px; box-shadow: inset 0 0 0 2px white, 0 0 0 2px var(--ink) }
 .strip:has([aria-pressed="true"]) button[aria-pressed="false"] { filter: saturate(0.8) brightness(0.88) }
 
+.cell button.hinted { box-shadow: inset 0 0 0 2px white }
 .sounding button { translate: 0 -6px; filter: brightness(1.15) }
 
 .at-risk::before { content: ""; position: absolute; inset: -9px 0 auto; height: 6px; background: var(--risk) }

@@ -2,6 +2,9 @@
 .top, .bottom { display: flex; flex-wrap: wrap; gap: 6px 16px }
 .top { align-items: baseline }
 .bottom { align-items: center; justify-content: space-between }
+.tools button { background: color-mix(in srgb, var(--foreground) 11%, transparent) }
+.tools button:hover:enabled { background: color-mix(in srgb, var(--foreground) 18%, transparent) }
+.tools button[aria-pressed="true"]:enabled { color: var(--primary-foreground); background: var(--primary) }
 .tools { display: flex; flex-wrap: wrap; gap: 6px }
 
 /* The advice has a fixed height, so that the tape doesn't jump when a moment is picked. */
