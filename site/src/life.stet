@@ -73,6 +73,11 @@ fn Life.take_turn(edit self, opening: Activity?, cause: Cause) -> List<Beat> {
   claim keeps_protected(old @tape, @tape)
   claim result.size == moments_per_turn
 
+  // The pet lives just the turn that was forecast.
+  spec forecast = turn.play_out(old @tape, opening)
+  claim every i, beat in result { beat.entry.activity == forecast[i].activity }
+  claim @tape == forecast[moments_per_turn - 1].tape
+
   var beats = List<Beat>()
   steps = turn.play_out(@tape, opening)
   for i, step in steps {

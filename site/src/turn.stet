@@ -31,6 +31,15 @@ pub fn play_out(tape: Tape, opening: Activity?) -> List<Step> {
   claim every i in 1..result.size { result[i].activity == recall.decide(result[i - 1].tape) }
   claim every step in result { keeps_protected(tape, step.tape) }
 
+  // Each step is recorded as what it was, unless the whole tape is protected.
+  claim every step in result {
+    match step.place {
+      some(place) => step.tape.moments[place].activity == step.activity
+        and step.tape.moments[place].number == step.tape.latest_number
+      none => tape.moments.all(memory => memory.is_protected)
+    }
+  }
+
   first = step_from(tape, opening)
   second = step_from(first.tape, none)
   third = step_from(second.tape, none)
