@@ -26,6 +26,9 @@ pub view Guide(on.close) {
       </li>
       <li><strong>"Protect"</strong>" a stretch, and recording will pass it by."</li>
     </ul>
+    <p>
+      "Each button shows what would follow it. Scissors mark a habit that comes from a join in the tape."
+    </p>
     <KeyList/>
     <footer>
       <button class="ghost" on.click={if await start_over() { await on.close() }}>

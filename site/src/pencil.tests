@@ -1,4 +1,4 @@
-import test_tabs { BrowserTab, css, wait }
+import test_tabs { BrowserTab, css, open_blank_tab, wait }
 import ./reading { cells, open_page, open_with, strip }
 
 with test_tabs
@@ -48,4 +48,16 @@ test "the loop in the cassette follows the head, which has the next moment on it
   game = tab.bounding_box(css(".frame.is-game svg"))
   expect 0.0 < fright.x - lamp.x < 30.0 and -40.0 < game.x - lamp.x < 0.0
   expect 0.0 < lamp.y - fright.y < 60.0
+}
+
+test "a finger can wind, and a touch that's interrupted lets go of the pencil" {
+  tab = open_blank_tab()
+  tab.add_touch_screen()
+  tab.visit("/")
+  radius = tab.bounding_box(css(".pencil")).width / 2.0
+  tab.finger_down(css(".pencil"), radius, radius * 0.3)
+  tab.finger_move(css(".pencil"), radius * 0.3, radius)
+  expect cells(tab, ":has(.head)") == [21] and tab.count(css(".held")) == 1
+  tab.cancel_touch()
+  expect tab.count(css(".held")) == 0
 }
