@@ -1,5 +1,5 @@
 import test_tabs { css, role, wait }
-import ./reading { chips, open_page, open_with }
+import ./reading { cells, chips, open_page, open_with }
 
 with test_tabs
 
@@ -31,6 +31,15 @@ test "a button shows just what the pet goes on to do" {
   expect chips(tab, ".diary li:first-child") == "bath meal song"
 }
 
+test "while the pet acts, the page shows why it chose that, and what's still to be recorded over" {
+  tab = open_page()
+  tab.click("Bathe")
+  wait(3s)
+  expect tab.name_of(css(".choice")) == "meal" and chips(tab, ".lately") == "meal cuddle nap bath"
+  expect cells(tab, ".sequel") == [16]
+  expect cells(tab, ".at-risk") == List.filled_by(10, i => 26 + i)
+}
+
 test "a double click is one turn" {
   tab = open_page()
   tab.double_click("Feed")
@@ -44,7 +53,9 @@ test "a storm is forecast the night before, and takes the last turn" {
   for _ in 0..4 { tab.click("Leave be") }
   tab.click("Skip")
   expect tab.is_visible("Night 1") and tab.has_text(css(".narration"), "Tomorrow will be stormy.")
+  expect tab.has_text(css(".advice"), "Tomorrow will record over 12 moments.")
   tab.click("Wake up")
+  expect chips(tab, ".diary li:last-child") == "thunder to come"
   expect tab.is_visible(role(:img, "thunder to come"))
   for _ in 0..3 { tab.click("Feed") }
   wait(8s)
