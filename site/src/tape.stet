@@ -83,18 +83,22 @@ pub spec fn keeps_protected(before: Tape, after: Tape) -> Bool {
   }
 }
 
+// Whether `after` is `before` with one more moment recorded. That replaces the first unprotected
+// one that the head comes to, and no other, and the head stops just past it.
+pub spec fn records_one(before: Tape, activity: Activity, after: Tape) -> Bool {
+  place = before.next_free() else return identical(after, before)
+  after.moments[place] == Memory { activity, number: after.latest_number }
+    and after.latest_number == before.latest_number + 1
+    and after.head == along(place, 1)
+    and every i in 0..length { i == place or after.moments[i] == before.moments[i] }
+}
+
 // Records over one moment, and returns where. If the whole tape is protected, nothing is recorded.
 pub fn Tape.record(edit self, activity: Activity) -> ignorable Position? {
   // A protected stretch is never recorded over.
   claim keeps_protected(old self, self)
   claim result == (old self).next_free()
-  claim if result is none { identical(self, old self) }
-  claim if result is some(place) {
-    @moments[place] == Memory { activity, number: @latest_number }
-      and @latest_number == old @latest_number + 1
-      and @head == along(place, 1)
-      and every i in 0..length { i == place or @moments[i] == (old @moments)[i] }
-  }
+  claim records_one(old self, activity, self)
 
   place = try @next_free()
   @latest_number += 1

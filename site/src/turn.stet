@@ -1,7 +1,7 @@
 // A turn is three moments. Someone else may choose the first, and the pet chooses the rest.
 import ./activity { Activity }
 import ./recall
-import ./tape { Position, Tape, keeps_protected }
+import ./tape { Position, Tape, keeps_protected, records_one }
 
 pub const moments_per_turn = 3
 
@@ -38,6 +38,12 @@ pub fn play_out(tape: Tape, opening: Activity?) -> List<Step> {
         and step.tape.moments[place].number == step.tape.latest_number
       none => tape.moments.all(memory => memory.is_protected)
     }
+  }
+
+  // Recording its one moment is all that a step does to the tape.
+  claim every i, step in result {
+    before = if i == 0 { tape } else { result[i - 1].tape }
+    step.place == before.next_free() and records_one(before, step.activity, step.tape)
   }
 
   first = step_from(tape, opening)
