@@ -2,7 +2,8 @@
 import json { Json }
 import ./activity { Activity }
 import ./habit { Habit }
-import ./tape { Position, Tape, keeps_protected }
+import ./recall
+import ./tape { Position, Tape, keeps_protected, records_one }
 import ./turn { moments_per_turn }
 
 pub const turns_per_day = 4
@@ -53,12 +54,43 @@ pub fn Life.at_risk(self) -> List<Position> {
   @tape.at_risk(if @is_night() { moments_per_day } else { moments_per_day - @diary.size })
 }
 
+// Whether the beats lead from one life to the other, with nothing in between. Each one writes its
+// moment in the diary and records it, and does nothing else to the tape.
+pub spec fn leads_to(start: Life, beats: [Beat], end: Life) -> Bool {
+  end == (beats.last()?.after else start) and every i, beat in beats {
+    beat.before == (if i == 0 { start } else { beats[i - 1].after })
+      and beat.after.diary == beat.before.diary + [beat.entry]
+      and beat.place == beat.before.tape.next_free()
+      and records_one(beat.before.tape, beat.entry.activity, beat.after.tape)
+  }
+}
+
 // Lives a turn that starts with the owner's offer, or with the pet's own choice if there's none.
 pub fn Life.play(edit self, offer: Activity?) -> List<Beat> {
   // Nothing that happens in a day, even a storm, records over a protected moment.
   claim keeps_protected(old @tape, @tape)
   claim result.is_empty() == (old self).is_night()
   claim if result.is_empty() { identical(self, old self) }
+
+  // On days 2, 5, 8 and so on, a storm follows the third turn at once.
+  spec has_storm = old @day % 3 == 2 and old @diary.size == 6
+  claim if not result.is_empty() {
+    result.size == if has_storm { 6 } else { 3 }
+  }
+
+  // The turn opens with the offer, and a storm with a fright. The pet decides all the rest, each
+  // time from the tape as the moment before left it.
+  claim leads_to(old self, result, self)
+  claim every i, beat in result {
+    beat.entry
+      == if i == 0 and offer is some(offered) {
+        Entry { activity: offered, cause: :owner }
+      } else if i == 3 {
+        Entry { activity: :fright, cause: :thunder }
+      } else {
+        Entry { activity: recall.decide(beat.before.tape), cause: :itself }
+      }
+  }
 
   if @is_night() { return [] }
   var beats = @take_turn(offer, if offer is none { :itself } else { :owner })
@@ -77,6 +109,13 @@ fn Life.take_turn(edit self, opening: Activity?, cause: Cause) -> List<Beat> {
   spec forecast = turn.play_out(old @tape, opening)
   claim every i, beat in result { beat.entry.activity == forecast[i].activity }
   claim @tape == forecast[moments_per_turn - 1].tape
+
+  claim leads_to(old self, result, self)
+  claim @day == old @day and @diary.size == old @diary.size + moments_per_turn
+  claim result[0].entry == Entry { activity: opening else recall.decide(old @tape), cause }
+  claim every i in 1..result.size {
+    result[i].entry == Entry { activity: recall.decide(result[i].before.tape), cause: :itself }
+  }
 
   var beats = List<Beat>()
   steps = turn.play_out(@tape, opening)
