@@ -145,6 +145,12 @@ pub fn Stretch.can_go_to(self, gap: Gap) -> Bool { gap < @first or gap > @last +
 
 // Where the stretch will be once it has been spliced in at the gap.
 pub fn Stretch.moved_to(self, gap: Gap) -> Stretch {
+  claim result.size() == @size()
+
+  // In front of it are the moments that were in front of the gap, apart from its own.
+  spec own_in_front = max(0, min(gap, @last + 1) - @first)
+  claim result.first == gap - own_in_front
+
   if gap < @first { return Stretch { first: gap, last: gap + @size() - 1 } }
   if gap > @last + 1 { return Stretch { first: gap - @size(), last: gap - 1 } }
   self
@@ -160,8 +166,19 @@ pub fn Tape.splice(edit self, stretch: Stretch, gap: Gap) {
   claim @moments[landed.first..landed.last + 1] == (old @moments)[stretch.first..stretch.last + 1]
   claim without(@moments, landed) == without(old @moments, stretch)
 
-  // The head stays in front of the same moment, unless that's one of those that were cut out.
+  // It lands between the two moments that were on either side of the chosen gap. A gap that touches
+  // the stretch itself changes nothing.
+  spec stays = stretch.first <= gap <= stretch.last + 1
+  claim if stays { identical(self, old self) }
+  claim if not stays and gap > 0 { @moments[landed.first - 1] == (old @moments)[gap - 1] }
+  claim if not stays and gap < length { @moments[landed.last + 1] == (old @moments)[gap] }
+
+  // The head stays in front of the same moment. If that one is cut out, it waits at the moment that
+  // followed the stretch.
   claim stretch.has(old @head) or @moments[@head] == (old @moments)[old @head]
+  claim if not stays and stretch.has(old @head) {
+    @moments[@head] == (old @moments)[(stretch.last + 1) % length]
+  }
 
   if not stretch.can_go_to(gap) { return }
 

@@ -91,3 +91,13 @@ test "a splice leaves a join at each cut" {
   tape.splice(Stretch { first: 3, last: 4 }, 1)
   expect [0, 1, 2, 3, 4].filter(position => tape.has_join_after(position)) == [0, 2, 4]
 }
+
+test "a stretch can be spliced to either end of the tape" {
+  var tape = tape_of("mgd")
+  stretch = Stretch { first: 0, last: 1 }
+  tape.splice(stretch, 36)
+  expect letters_of(tape) == "d" + ".".repeat(33) + "mg"
+  expect stretch.moved_to(36) == Stretch { first: 34, last: 35 }
+  tape.splice(stretch.moved_to(36), 0)
+  expect letters_of(tape) == "mgd"
+}
