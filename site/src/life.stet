@@ -3,7 +3,9 @@ import json { Json }
 import ./activity { Activity }
 import ./habit { Habit }
 import ./recall
-import ./tape { Position, Tape, keeps_protected, records_one }
+import ./tape {
+  Position, Tape, keeps_protected, is_due, length, recordings_add_up, records_many, records_one,
+}
 import ./turn { moments_per_turn }
 
 pub const turns_per_day = 4
@@ -51,6 +53,9 @@ pub const thunder_moment = moments_per_day - moments_per_turn
 
 // The places that will be recorded over before the next night falls.
 pub fn Life.at_risk(self) -> List<Position> {
+  spec left = if @is_night() { 12 } else { 12 - @diary.size }
+  claim every i in 0..length { result.has(i) == is_due(@tape, left, i) }
+
   @tape.at_risk(if @is_night() { moments_per_day } else { moments_per_day - @diary.size })
 }
 
@@ -92,10 +97,15 @@ pub fn Life.play(edit self, offer: Activity?) -> List<Beat> {
       }
   }
 
+  claim records_many(old @tape, result.size, @tape)
+  claim @diary.size == old @diary.size + result.size
+
   if @is_night() { return [] }
   var beats = @take_turn(offer, if offer is none { :itself } else { :owner })
   if is_stormy(@day) and @diary.size == thunder_moment {
+    spec calm = @tape
     beats.append(@take_turn(:fright, :thunder))
+    proof recordings_add_up(old @tape, moments_per_turn, calm, moments_per_turn, @tape)
   }
 
   beats
@@ -111,6 +121,7 @@ fn Life.take_turn(edit self, opening: Activity?, cause: Cause) -> List<Beat> {
   claim @tape == forecast[moments_per_turn - 1].tape
 
   claim leads_to(old self, result, self)
+  claim records_many(old @tape, moments_per_turn, @tape)
   claim @day == old @day and @diary.size == old @diary.size + moments_per_turn
   claim result[0].entry == Entry { activity: opening else recall.decide(old @tape), cause }
   claim every i in 1..result.size {
@@ -142,6 +153,11 @@ fn ends_with_habit(diary: [Entry], habit: Habit) -> Bool {
 
 pub fn Life.wake(edit self) {
   claim identical(@tape, old @tape)
+  claim if (old self).is_night() {
+    @day == old @day + 1 and @diary.is_empty()
+  } else {
+    identical(self, old self)
+  }
 
   if not @is_night() { return }
   @day += 1

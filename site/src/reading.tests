@@ -17,6 +17,10 @@ pub fn open_page() -> BrowserTab {
 pub fn open_with(letters: Str) -> BrowserTab {
   var life = Life()
   life.tape = tape_of(letters)
+  open_life(life)
+}
+
+pub fn open_life(life: Life) -> BrowserTab {
   tab = open_blank_tab()
   tab.store(:local, "cassette-pet", json.encode(life))
   tab.visit("/")
@@ -53,3 +57,6 @@ pub fn strip(tab: BrowserTab) -> Text {
 pub fn cells(tab: BrowserTab, selector: Str) -> List<Int> {
   List.filled_by(36, i => i).filter(i => tab.count(css(".cell{selector} #moment-{i}")) == 1)
 }
+
+// The number that's printed on each moment of the unrolled tape. Blank tape has none.
+pub fn numbers(tab: BrowserTab) -> List<Text> { tab.texts(css(".cell button")) }

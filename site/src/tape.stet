@@ -2,6 +2,8 @@
 import json { Json }
 import ./activity { Activity }
 
+part proofs/tape
+
 pub const length = 36
 
 pub type Position = Int where 0 <= it < length
@@ -93,6 +95,40 @@ pub spec fn records_one(before: Tape, activity: Activity, after: Tape) -> Bool {
     and every i in 0..length { i == place or after.moments[i] == before.moments[i] }
 }
 
+// How many unprotected moments the head comes to before this position.
+pub spec fn free_before(tape: Tape, position: Position) -> Int {
+  opaque
+
+  claim result >= 0
+
+  range_list(0, length).count(i => is_free_before(tape, i, position))
+}
+
+spec fn is_free_before(tape: Tape, i: Int, position: Position) -> Bool {
+  0 <= i < length
+    and not tape.moments[i].is_protected
+    and distance(tape.head, i) < distance(tape.head, position)
+}
+
+// Whether this is one of the first `count` unprotected moments that the head comes to.
+pub spec fn is_due(tape: Tape, count: Int, position: Position) -> Bool {
+  not tape.moments[position].is_protected and free_before(tape, position) < count
+}
+
+// What recording `count` moments does, whatever they are. The moments that were due are replaced by
+// new ones. The rest are untouched, and are that much nearer to being due.
+pub spec fn records_many(before: Tape, count: Int, after: Tape) -> Bool {
+  after.latest_number >= before.latest_number and every i in 0..length {
+    if is_due(before, count, i) {
+      after.moments[i].number > before.latest_number and not after.moments[i].is_protected
+    } else {
+      after.moments[i] == before.moments[i]
+        and (after.moments[i].is_protected
+          or free_before(after, i) == free_before(before, i) - count)
+    }
+  }
+}
+
 // Records over one moment, and returns where. If the whole tape is protected, nothing is recorded.
 pub fn Tape.record(edit self, activity: Activity) -> ignorable Position? {
   // A protected stretch is never recorded over.
@@ -109,9 +145,22 @@ pub fn Tape.record(edit self, activity: Activity) -> ignorable Position? {
 
 // The places that the next `count` moments will be recorded over.
 pub fn Tape.at_risk(self, count: Int) -> List<Position> {
+  claim every i in 0..length { result.has(i) == is_due(self, count, i) }
+
+  // None is listed twice, so the page can count them.
+  claim every later in 0..result.size {
+    every earlier in 0..later { result[earlier] != result[later] }
+  }
+
   var future = copy self, places = List<Position>()
-  for _ in 0..count {
+  for done in 0..count {
+    invariant records_many(self, done, future)
+    invariant every i in 0..length { places.has(i) == is_due(self, done, i) }
+
+    spec before = future
     place = future.record(:daydream) else break
+    proof one_recording(before, :daydream, future)
+    proof recordings_add_up(self, done, before, 1, future)
     if not places.has(place) { places.push(place) }
   }
 

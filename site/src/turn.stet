@@ -1,7 +1,9 @@
 // A turn is three moments. Someone else may choose the first, and the pet chooses the rest.
 import ./activity { Activity }
 import ./recall
-import ./tape { Position, Tape, keeps_protected, records_one }
+import ./tape {
+  Position, Tape, keeps_protected, one_recording, recordings_add_up, records_many, records_one,
+}
 
 pub const moments_per_turn = 3
 
@@ -46,8 +48,18 @@ pub fn play_out(tape: Tape, opening: Activity?) -> List<Step> {
     step.place == before.next_free() and records_one(before, step.activity, step.tape)
   }
 
+  claim records_many(tape, moments_per_turn, result[moments_per_turn - 1].tape)
+
   first = step_from(tape, opening)
   second = step_from(first.tape, none)
   third = step_from(second.tape, none)
+  proof {
+    one_recording(tape, first.activity, first.tape)
+    one_recording(first.tape, second.activity, second.tape)
+    one_recording(second.tape, third.activity, third.tape)
+    recordings_add_up(tape, 1, first.tape, 1, second.tape)
+    recordings_add_up(tape, 2, second.tape, 1, third.tape)
+  }
+
   [first, second, third]
 }
