@@ -1,5 +1,8 @@
-import test_tabs { css, wait }
-import ./reading { cells, moment, open_page, open_with, strip }
+import json
+import test_tabs { BrowserTab, css, wait }
+import ./life { Life }
+import ./reading { cells, moment, open_page, open_with, saved_life, strip }
+import ./tape { Stretch }
 
 with test_tabs
 
@@ -91,6 +94,48 @@ test "two tabs share the pet, and neither can undo the other's work" {
   expect strip(one) == "Mgmgm" and strip(other) == "Mgmgm"
   one.click("Undo")
   expect strip(other) == "mgmgm" and one.is_disabled("Undo")
+}
+
+// Saves a change as another tab would, while this one is frozen and doesn't hear of it.
+fn change_unheard(tab: BrowserTab, change: fn(edit Life)) {
+  var life = saved_life(tab)
+  change(edit life)
+  tab.store(:local, "cassette-pet", json.encode(life), is_heard: false)
+}
+
+fn feed_and_protect(edit life: Life) {
+  _ = life.play(:meal)
+  life.edit_tape(:set_protected(Stretch { first: 3, last: 4 }, true))
+}
+
+test "Undo keeps a turn and a protection that this tab hasn't heard of" {
+  tab = open_with("mgf")
+  tab.click("Wind back")
+  change_unheard(tab, feed_and_protect)
+  tab.click("Undo")
+  expect strip(tab) == "mgmGM" and tab.is_disabled("Undo")
+}
+
+test "Undo keeps a protection that this tab hasn't heard of" {
+  tab = open_with("mgf")
+  tab.click("Wind back")
+  change_unheard(
+    tab,
+    (edit life) => life.edit_tape(:set_protected(Stretch { first: 1, last: 1 }, true)),
+  )
+  tab.click("Undo")
+  expect strip(tab) == "mGf" and tab.is_disabled("Undo")
+}
+
+test "an edit that follows an unheard turn is undone without that turn" {
+  tab = open_with("mgf")
+  tab.click("Wind back")
+  change_unheard(tab, feed_and_protect)
+  tab.click(moment(0))
+  tab.click("Protect")
+  expect strip(tab) == "MgmGM"
+  tab.click("Undo")
+  expect strip(tab) == "mgmGM" and tab.is_disabled("Undo")
 }
 
 test "the arrow keys go round the loop" {

@@ -20,7 +20,8 @@ fn follow_hints(edit life: Life, habit: Habit) -> Bool {
     match next_hint(life.tape, habit) {
       :ready => _ = life.play(habit.steps[0])
       :record(activity) => _ = life.play(activity)
-      :splice(moved, after) => life.tape.splice(Stretch { first: moved, last: moved }, after + 1)
+      :splice(moved, after) =>
+        life.edit_tape(:splice(Stretch { first: moved, last: moved }, after + 1))
       :unprotect => return false
     }
 

@@ -4,7 +4,8 @@ import ./activity { Activity }
 import ./habit { Habit }
 import ./recall
 import ./tape {
-  Position, Tape, keeps_protected, is_due, length, recordings_add_up, records_many, records_one,
+  Gap, Position, Stretch, Tape, keeps_protected, is_due, length, recordings_add_up, records_many,
+  records_one,
 }
 import ./turn { moments_per_turn }
 
@@ -26,7 +27,7 @@ pub Entry is Json
 
 pub type Life {
   pub name: Text,
-  pub tape: Tape,
+  pub readonly tape: Tape,
   pub readonly day: Int,
   pub readonly diary: List<Entry>,
   pub readonly stickers: List<Habit>,
@@ -37,9 +38,15 @@ pub Life is Json
 // One moment as it was lived, with what the page needs to act it out.
 pub data Beat { entry: Entry, is_odd: Bool, place: Position?, before: Life, after: Life }
 
+pub type Edit = wind(Int) | set_protected(Stretch, Bool) | splice(Stretch, Gap)
+
 pub fn Life.new() -> Life {
   var tape = Tape.blank()
   for activity in first_memories { tape.record(activity) }
+  Life.with_tape(tape)
+}
+
+pub fn Life.with_tape(take tape: Tape) -> Life {
   Life { name: "Miso", tape, day: 1, diary: [], stickers: [] }
 }
 
@@ -162,4 +169,26 @@ pub fn Life.wake(edit self) {
   if not @is_night() { return }
   @day += 1
   @diary = []
+}
+
+pub fn Life.edit_tape(edit self, change: Edit) {
+  // No edit loses a moment.
+  claim every memory in (old @tape).moments { @tape.holds(memory) }
+  claim identical(self, Life { ..old self, tape: @tape })
+
+  match change {
+    :wind(steps) => @tape.wind(steps)
+    :set_protected(stretch, is_protected) => @tape.set_protected(stretch, is_protected)
+    :splice(stretch, gap) => @tape.splice(stretch, gap)
+  }
+}
+
+// Takes back the edit that turned `earlier` into `edited`, unless the tape has changed since.
+pub fn Life.undo(edit self, edited: Tape, earlier: Tape) {
+  // Whatever it's given, it loses no moment, so it can't take back what a turn recorded.
+  claim every memory in (old @tape).moments { @tape.holds(memory) }
+  spec is_fair = old @tape == edited and every memory in edited.moments { earlier.holds(memory) }
+  claim identical(self, Life { ..old self, tape: if is_fair { earlier } else { old @tape } })
+
+  if @tape == edited and edited.moments.all(memory => earlier.holds(memory)) { @tape = earlier }
 }

@@ -1,6 +1,5 @@
 import json
 import ./spelling { letters_of, spell, tape_of }
-import ./tape { Gap, Stretch }
 
 fn diary_of(life: Life) -> Text { spell(life.diary.map(entry => entry.activity)) }
 
@@ -57,8 +56,7 @@ test "no sticker comes free with the tape that the pet arrives with" (offer: Act
 }
 
 test "a habit earns its sticker once, and only if the pet finishes it by itself" {
-  var life = Life()
-  life.tape = tape_of("mgd")
+  var life = Life.with_tape(tape_of("mgd"))
   _ = life.play(:meal)
   _ = life.play(:bath)
   expect diary_of(life).starts_with("mgdb") and life.stickers.is_empty()
@@ -66,6 +64,17 @@ test "a habit earns its sticker once, and only if the pet finishes it by itself"
     _ = life.play(:dance)
     expect life.stickers == [:disco_bath]
   }
+}
+
+test "any edit can be undone, and a turn can't" (change: Edit) {
+  var life = Life()
+  life.edit_tape(change)
+  life.undo(copy life.tape, Life().tape)
+  expect life == Life()
+  _ = life.play(:meal)
+  played = copy life
+  life.undo(played.tape, Life().tape)
+  expect life == played
 }
 
 type Move = play(Activity?) | wake | wind(i8) | protect(Stretch) | splice(Stretch, Gap)
@@ -79,9 +88,9 @@ test "whatever its owner does, what's protected survives, and the life can be sa
     match move {
       :play(offer) => _ = life.play(offer)
       :wake => life.wake()
-      :wind(steps) => life.tape.wind(steps)
-      :protect(stretch) => life.tape.set_protected(stretch, true)
-      :splice(stretch, gap) => life.tape.splice(stretch, gap)
+      :wind(steps) => life.edit_tape(:wind(steps))
+      :protect(stretch) => life.edit_tape(:set_protected(stretch, true))
+      :splice(stretch, gap) => life.edit_tape(:splice(stretch, gap))
     }
 
     expect life.tape.moments.size == 36 and treasures.all(memory => life.tape.moments.has(memory))

@@ -3,9 +3,9 @@
 import storage
 import extra/undo
 import ./activity { Activity }
-import ./life { Beat, Life }
+import ./life { Beat, Edit, Life }
 import ./sound
-import ./tape { Gap, Position, Stretch, Tape }
+import ./tape { Position, Tape }
 import ./temperament { temperament_of }
 
 const thinking_time = 1s
@@ -13,8 +13,6 @@ const acting_time = 1.8s
 const note_time = 350ms
 
 pub type Scene = resting | thinking(Beat) | acting(Beat) | replaying(Position)
-
-pub type Edit = wind(Int) | set_protected(Stretch, Bool) | splice(Stretch, Gap)
 
 live saved = storage.slot("cassette-pet", Life(), on.outside_change: settle())
 
@@ -107,13 +105,15 @@ fn settle() {
 
 pub fn edit_tape(change: Edit) {
   skip_acting()
-  before = copy @life.tape
-  @saved.change(it => match change {
-    :wind(steps) => it.tape.wind(steps)
-    :set_protected(stretch, is_protected) => it.tape.set_protected(stretch, is_protected)
-    :splice(stretch, gap) => it.tape.splice(stretch, gap)
+  expected = copy @life.tape
+  before = @saved.change(it => {
+    found = copy it.tape
+    it.edit_tape(change)
+    found
   })
 
+  // Another tab has changed the tape, and this one hadn't heard.
+  if before != expected { settle() }
   if @life.tape == before { return }
   if not (@is_winding and change is :wind(_)) { @edits.record(before) }
   @is_winding = change is :wind(_)
@@ -124,6 +124,9 @@ pub fn edit_tape(change: Edit) {
 
 pub fn undo_edit() {
   @is_winding = false
-  var restored = copy @life.tape
-  if @edits.undo(edit restored) { @saved.change(it => it.tape = copy restored) }
+  edited = copy @life.tape
+  var earlier = copy edited
+  if not @edits.undo(edit earlier) { return }
+  @saved.change(it => it.undo(edited, earlier))
+  if @life.tape != earlier { settle() }
 }

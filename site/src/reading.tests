@@ -14,11 +14,7 @@ pub fn open_page() -> BrowserTab {
 }
 
 // Opens the page on a new pet that has these letters on its tape.
-pub fn open_with(letters: Str) -> BrowserTab {
-  var life = Life()
-  life.tape = tape_of(letters)
-  open_life(life)
-}
+pub fn open_with(letters: Str) -> BrowserTab { open_life(Life.with_tape(tape_of(letters))) }
 
 pub fn open_life(life: Life) -> BrowserTab {
   tab = open_blank_tab()
@@ -60,3 +56,8 @@ pub fn cells(tab: BrowserTab, selector: Str) -> List<Int> {
 
 // The number that's printed on each moment of the unrolled tape. Blank tape has none.
 pub fn numbers(tab: BrowserTab) -> List<Text> { tab.texts(css(".cell button")) }
+
+pub fn saved_life(tab: BrowserTab) -> Life {
+  text = tab.stored(:local, "cassette-pet") else return Life()
+  json.try_decode<Life>(text) else panic("the saved pet can't be read")
+}

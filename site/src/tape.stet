@@ -85,6 +85,15 @@ pub spec fn keeps_protected(before: Tape, after: Tape) -> Bool {
   }
 }
 
+// Whether this moment is somewhere on the tape, protected or not.
+pub fn Tape.holds(self, memory: Memory) -> Bool {
+  claim result == any held in @moments {
+    held.number == memory.number and held.activity == memory.activity
+  }
+
+  @moments.any(held => Memory { ..held, is_protected: memory.is_protected } == memory)
+}
+
 // Whether `after` is `before` with one more moment recorded. That replaces the first unprotected
 // one that the head comes to, and no other, and the head stops just past it.
 pub spec fn records_one(before: Tape, activity: Activity, after: Tape) -> Bool {
