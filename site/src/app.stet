@@ -15,6 +15,11 @@ import ./room
 import ./sound
 import ./tools { Workbench }
 
+// No handler can lose a protected moment. The saved pet is only changed by `pet.save`, which
+// calls `Life.apply`, and is only replaced once its owner has agreed. Muting has its own slot.
+claim never uses Storage.set except [pet.save, pet.start_over, sound.toggle]
+claim before pet.start_over() { dialog.confirm returned true }
+
 var is_guide_open = false
 
 view Page() {

@@ -40,7 +40,17 @@ pub data Beat { entry: Entry, is_odd: Bool, place: Position?, before: Life, afte
 
 pub type Edit = wind(Int) | set_protected(Stretch, Bool) | splice(Stretch, Gap)
 
+// Everything that the page can do to a life.
+pub type Change =
+  | play(Activity?)
+  | wake
+  | rename(Text)
+  | edit_tape(Edit)
+  | undo(edited: Tape, earlier: Tape)
+
 pub fn Life.new() -> Life {
+  claim result.is_between_turns()
+
   var tape = Tape.blank()
   for activity in first_memories { tape.record(activity) }
   Life.with_tape(tape)
@@ -51,6 +61,9 @@ pub fn Life.with_tape(take tape: Tape) -> Life {
 }
 
 pub fn Life.is_night(self) -> Bool { @diary.size >= moments_per_day }
+
+// This is false of a life that's drawn partway through a turn, and those are never saved.
+pub fn Life.is_between_turns(self) -> Bool { @diary.size % moments_per_turn == 0 }
 
 // Every third day, starting with the second, thunder takes the last turn.
 pub fn is_stormy(day: Int) -> Bool { day % 3 == 2 }
@@ -191,4 +204,42 @@ pub fn Life.undo(edit self, edited: Tape, earlier: Tape) {
   claim identical(self, Life { ..old self, tape: if is_fair { earlier } else { old @tape } })
 
   if @tape == edited and edited.moments.all(memory => earlier.holds(memory)) { @tape = earlier }
+}
+
+// Whether every protected moment is still on the tape. It has to be protected still, unless the
+// change was to unprotect that very moment, or to undo an edit.
+pub spec fn spares_protected(before: Tape, change: Change, after: Tape) -> Bool {
+  every i, memory in before.moments {
+    may_unprotect = change is :undo(_, _)
+      or (change is :edit_tape(:set_protected(stretch, false)) and stretch.has(i))
+    if memory.is_protected {
+      if may_unprotect { after.holds(memory) } else { after.moments.has(memory) }
+    }
+  }
+}
+
+// Returns the moments that were lived, if the change was a turn.
+pub fn Life.apply(edit self, change: Change) -> List<Beat> {
+  claim spares_protected(old @tape, change, @tape)
+  claim if (old self).is_between_turns() { @is_between_turns() }
+
+  // A turn is just what `play` makes of the offer, and nothing else loses a moment.
+  claim if change is :play(offer) {
+    leads_to(old self, result, self)
+      and any Life.play(_, given) returned beats { given == offer and beats == result }
+  }
+
+  claim if change is not :play(_) {
+    result.is_empty() and every memory in (old @tape).moments { @tape.holds(memory) }
+  }
+
+  match change {
+    :play(offer) => return @play(offer)
+    :wake => @wake()
+    :rename(name) => @name = name
+    :edit_tape(made) => @edit_tape(made)
+    :undo(edited, earlier) => @undo(edited, earlier)
+  }
+
+  []
 }

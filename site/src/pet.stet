@@ -3,7 +3,7 @@
 import storage
 import extra/undo
 import ./activity { Activity }
-import ./life { Beat, Edit, Life }
+import ./life { Beat, Change, Edit, Life }
 import ./sound
 import ./tape { Position, Tape }
 import ./temperament { temperament_of }
@@ -40,9 +40,15 @@ pub live temperament = temperament_of(@shown.tape)
 
 pub live name = if @life.name.is_blank() { "Your pet" } else { @life.name.trim() }
 
+// Every change to the saved pet goes through here, as app.stet claims. Returns the tape that the
+// change was made to, which another tab may have saved, and any moments that were lived.
+fn save(change: Change) -> ignorable (Tape, List<Beat>) {
+  @saved.change(it => (copy it.tape, it.apply(change)))
+}
+
 pub fn play(offer: Activity?) {
   settle()
-  beats = @saved.change(it => it.play(offer))
+  (_, beats) = save(:play(offer))
   act_out(beats)
 }
 
@@ -86,7 +92,7 @@ pub fn skip_acting() {
 
 pub fn wake() {
   skip_acting()
-  @saved.change(it => it.wake())
+  save(:wake)
 }
 
 pub fn start_over() {
@@ -94,7 +100,7 @@ pub fn start_over() {
   @saved.set(Life())
 }
 
-pub fn rename(new_name: Text) { @saved.change(it => it.name = copy new_name) }
+pub fn rename(new_name: Text) { save(:rename(new_name)) }
 
 // Stops acting and forgets the edits, since they're about a tape that has now moved on.
 fn settle() {
@@ -106,11 +112,7 @@ fn settle() {
 pub fn edit_tape(change: Edit) {
   skip_acting()
   expected = copy @life.tape
-  before = @saved.change(it => {
-    found = copy it.tape
-    it.edit_tape(change)
-    found
-  })
+  (before, _) = save(:edit_tape(change))
 
   // Another tab has changed the tape, and this one hadn't heard.
   if before != expected { settle() }
@@ -127,6 +129,6 @@ pub fn undo_edit() {
   edited = copy @life.tape
   var earlier = copy edited
   if not @edits.undo(edit earlier) { return }
-  @saved.change(it => it.undo(edited, earlier))
+  save(:undo(edited, earlier))
   if @life.tape != earlier { settle() }
 }

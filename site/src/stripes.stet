@@ -7,7 +7,7 @@ import ./turn { moments_per_turn }
 
 // Plays the rest of the day, or at night the next day. Offers that come after nightfall do nothing.
 pub fn at_nightfall(life: Life, offers: [Activity?; turns_per_day]) -> Life {
-  require life.diary.size % moments_per_turn == 0
+  require life.is_between_turns()
   claim result.diary.size == moments_per_day
 
   // A striped moment will be gone, and any other will be just as it is. That's so whatever is
@@ -27,8 +27,7 @@ pub fn at_nightfall(life: Life, offers: [Activity?; turns_per_day]) -> Life {
   later.wake()
   spec lived = later.diary.size
   for turns, offer in offers {
-    invariant later.diary.size % moments_per_turn == 0
-      and lived <= later.diary.size <= moments_per_day
+    invariant later.is_between_turns() and lived <= later.diary.size <= moments_per_day
     invariant later.is_night() or later.diary.size >= turns * moments_per_turn
     invariant records_many(life.tape, later.diary.size - lived, later.tape)
 
