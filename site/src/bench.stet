@@ -1,4 +1,5 @@
 // What the owner has selected on the unrolled tape, and what the tools do with it.
+import ./life { moments_per_day }
 import ./pet
 import ./tape { Gap, Position, Stretch }
 import ./words
@@ -105,6 +106,12 @@ fn forecast() -> Text {
     return "The whole tape is protected, so nothing new can be recorded."
   }
 
-  day = if pet.shown.is_night() { "Tomorrow" } else { "The rest of today" }
+  warning(pet.shown.is_night(), count)
+}
+
+pub fn longest_advice() -> Text { warning(false, moments_per_day) }
+
+fn warning(is_night: Bool, count: Int) -> Text {
+  day = if is_night { "Tomorrow" } else { "The rest of today" }
   "{day} will record over {count.with_noun("moment", "moments")}. Pick a moment to work on it, or drag it to splice."
 }

@@ -16,8 +16,17 @@ pub fn open_page() -> BrowserTab {
 // Opens the page on a new pet that has these letters on its tape.
 pub fn open_with(letters: Str) -> BrowserTab { open_life(Life.with_tape(tape_of(letters))) }
 
-pub fn open_life(life: Life) -> BrowserTab {
+pub fn open_life(life: Life) -> BrowserTab { open_in(open_blank_tab(), life) }
+
+// On a phone, the unrolled tape is three rows of twelve.
+pub fn open_phone_with(letters: Str) -> BrowserTab {
   tab = open_blank_tab()
+  tab.add_touch_screen()
+  tab.resize(390, 800)
+  open_in(tab, Life.with_tape(tape_of(letters)))
+}
+
+fn open_in(tab: BrowserTab, life: Life) -> BrowserTab {
   tab.store(:local, "cassette-pet", json.encode(life))
   tab.visit("/")
   tab.set_frame_rate(frame_rate)

@@ -1,5 +1,5 @@
 import test_tabs { BrowserTab, css, wait }
-import ./reading { cells, chips, moment, open_with, strip }
+import ./reading { cells, chips, moment, open_phone_with, open_with, strip }
 
 with test_tabs
 
@@ -79,4 +79,79 @@ test "a drag that ends off the tape, or with Escape, changes nothing" {
   tab.press("escape")
   tab.pointer_up()
   expect strip(tab) == "dsmgbnc" and cells(tab, ".cut").is_empty() and tab.is_disabled("Undo")
+}
+
+// A finger lifts a moment by resting on it.
+fn carry_by_finger(tab: BrowserTab, from: Int, to: Int, x: F64) {
+  tab.finger_down(moment(from), 12.0, 20.0)
+  wait(1s)
+  tab.finger_move(moment(to), x, 20.0)
+}
+
+test "a finger drags a moment along the tape" {
+  tab = open_phone_with("dsmgbnc")
+  carry_by_finger(tab, 4, 1, 3.0)
+  expect chips(tab, ".carried") == "bath" and cells(tab, ".aimed-after") == [0]
+  tab.finger_up()
+  expect strip(tab) == "dbsmgnc" and cells(tab, ":has([aria-pressed=true])") == [1]
+  expect tab.count(css(".carried")) == 0
+}
+
+test "a finger drags a protected stretch to another row, without scrolling the page" {
+  tab = open_phone_with("dsmgbncdsmgb" + "ffn")
+  tab.tap(moment(1))
+  tab.tap(moment(2))
+  tab.tap("Protect")
+  tab.finger_down(moment(2), 12.0, 20.0)
+  wait(1s)
+  top = tab.bounding_box(moment(0)).y
+  expect tab.bounding_box(moment(13)).y > top + 50.0
+  tab.finger_move(moment(13), 20.0, 20.0)
+  expect tab.bounding_box(moment(0)).y == top
+  tab.finger_up()
+  expect strip(tab) == "dgbncdsmgbff" + "SMn"
+}
+
+test "a finger that moves at once scrolls the page, and splices nothing" {
+  tab = open_phone_with("dsmgbnc")
+  tab.finger_down(moment(4), 12.0, 20.0)
+  top = tab.bounding_box(moment(0)).y
+  tab.finger_move(moment(4), 12.0, -80.0)
+  wait(1s)
+  expect tab.bounding_box(moment(0)).y < top - 30.0 and tab.count(css(".carried")) == 0
+  tab.finger_up()
+  expect strip(tab) == "dsmgbnc" and tab.is_disabled("Undo")
+}
+
+test "a finger's drag that's interrupted, or ends off the tape, changes nothing" {
+  tab = open_phone_with("dsmgbnc")
+  carry_by_finger(tab, 4, 1, 3.0)
+  expect cells(tab, ".cut") == [4]
+  if each(true, false) {
+    tab.cancel_touch()
+  } else {
+    tab.finger_move(css("#workbench h2"), 5.0, 5.0)
+    tab.finger_up()
+  }
+
+  expect strip(tab) == "dsmgbnc" and tab.is_disabled("Undo")
+  expect tab.count(css(".cut, .carried, .aimed-after")) == 0
+}
+
+test "a finger that rests on a moment and lets go leaves it where it was" {
+  tab = open_phone_with("dsmgbncdsmgb" + "fcn")
+  tab.finger_down(moment(1), 12.0, each(3.0, 47.0))
+  wait(1s)
+  expect chips(tab, ".carried") == "song"
+  tab.finger_up()
+  expect strip(tab) == "dsmgbncdsmgb" + "fcn" and tab.is_disabled("Undo")
+}
+
+test "the tape doesn't move under a finger that lifts a moment, at any width" {
+  tab = open_phone_with("dsmgbnc")
+  tab.resize(each(320, 390, 600, 1010), 1400)
+  tab.finger_down(moment(1), 12.0, 20.0)
+  top = tab.bounding_box(moment(0)).y
+  wait(1s)
+  expect chips(tab, ".carried") == "song" and tab.bounding_box(moment(0)).y == top
 }

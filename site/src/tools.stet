@@ -9,7 +9,10 @@ pub view Workbench() {
   <section id="workbench" class="panel workbench" aria-label="Workbench">
     <div class="top">
       <h2>"The tape, unrolled"</h2>
-      <p class="advice" aria-live="polite">{bench.advice()}</p>
+      <div class="advice-box">
+        <p class="advice" aria-live="polite">{bench.advice()}</p>
+        <p class="advice-spacer" aria-hidden="true">{bench.longest_advice()}</p>
+      </div>
     </div>
     <Strip/>
     <div class="bottom">
