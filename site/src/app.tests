@@ -1,5 +1,7 @@
 import test_tabs { BrowserTab, css, wait }
-import ./reading { cells, moment, open_page, open_with, strip }
+import ./life { Life }
+import ./reading { cells, moment, open_life, open_page, open_with, saved_life, strip }
+import ./tape { Stretch }
 
 with test_tabs
 
@@ -131,4 +133,30 @@ test "clicking about at random breaks nothing" {
   tab = open_page()
   tab.run_random_steps(80)
   expect tab.count(css(".cell")) == 36
+}
+
+test "no random step loses a protected moment, and only a turn loses any" {
+  set_time_limit(120s)
+
+  // Every other moment is protected, so any turn has to pass some by.
+  var life = Life()
+  for i in 0..36 by 2 {
+    life.edit_tape(:set_protected(Stretch { first: i, last: i }, true))
+  }
+
+  tab = open_life(life)
+  var turns = 0, edits = 0
+  for _ in 0..80 {
+    is_asking = tab.is_visible("Say goodbye")
+    before = saved_life(tab).tape
+    tab.run_random_steps(1)
+    if is_asking and saved_life(tab) == Life() { continue }
+    after = saved_life(tab).tape
+    lost = before.moments.filter(memory => not after.holds(memory))
+    recorded = after.latest_number - before.latest_number
+    expect lost.all(memory => not memory.is_protected) and lost.size <= recorded
+    if recorded > 0 { turns += 1 } else if after != before { edits += 1 }
+  }
+
+  expect turns >= 2 and edits >= 2
 }

@@ -1,0 +1,69 @@
+// A slow, plain pet, written from the README. It calls none of the code that it checks.
+import ./activity { Activity }
+import ./tape { Memory }
+
+pub data Model { moments: List<Memory>, head: Int, day: Int = 1, turns: Int = 0 }
+
+fn Model.latest_first(self) -> List<Memory> { @moments.sorted_by(memory => -memory.number) }
+
+fn Model.record(edit self, activity: Activity) {
+  if @moments.all(memory => memory.is_protected) { return }
+  while @moments[@head].is_protected { @head = (@head + 1) % 36 }
+  @moments[@head] = Memory { activity, number: @latest_first()[0].number + 1 }
+  @head = (@head + 1) % 36
+}
+
+fn Model.choice(self) -> Activity {
+  lately = @latest_first()
+  for size in reverse 1..5 {
+    for ending in lately[1..] {
+      end = @moments.find(ending) else panic("it's on the tape")
+      run = List.filled_by(size, back => @moments[(end + 36 - back) % 36].activity)
+      if run == lately[..size].map(memory => memory.activity) {
+        return @moments[(end + 1) % 36].activity
+      }
+    }
+  }
+
+  :daydream
+}
+
+pub fn Model.is_night(self) -> Bool { @turns == 4 }
+
+// Wakes the pet first, if it's night.
+pub fn Model.play(edit self, offer: Activity?) {
+  if @is_night() {
+    @day += 1
+    @turns = 0
+  }
+
+  @record(offer else @choice())
+  for _ in 0..2 { @record(@choice()) }
+  @turns += 1
+  if @day % 3 == 2 and @turns == 3 { @play(:fright) }
+}
+
+pub fn Model.toggle_protection(edit self, first: Int, last: Int) {
+  is_protected = @moments[first..last + 1].any(memory => not memory.is_protected)
+  for i in first..=last { @moments[i].is_protected = is_protected }
+}
+
+// Moves the stretch so that it follows the moment that's now at `after`.
+pub fn Model.splice(edit self, first: Int, last: Int, after: Int) {
+  if first - 1 <= after <= last { return }
+  leader = copy @moments[after]
+  next = copy @moments[if first <= @head <= last { (last + 1) % 36 } else { @head }]
+  var cut = List<Memory>()
+  for _ in first..=last { cut.push(@moments.remove(first)) }
+  at = @moments.find(leader) else panic("it wasn't cut")
+  for i, memory in cut { @moments.insert(at + 1 + i, memory) }
+  @head = @moments.find(next) else panic("it's on the tape")
+}
+
+// Finds what should be striped by playing until the next nightfall.
+pub fn Model.doomed(self) -> List<Int> {
+  var later = copy self
+  later.play(none)
+  while not later.is_night() { later.play(none) }
+  List.filled_by(36, i => i).filter(i => later.moments[i] != @moments[i])
+}

@@ -1,0 +1,73 @@
+import random
+import test_tabs { BrowserTab, wait }
+import ./model { Model }
+import ./reading { cells, moment, numbers, open_page, saved_life }
+import ./words
+
+fn expect_same(tab: BrowserTab, model: Model) {
+  kept = saved_life(tab)
+  expect kept.tape.moments == model.moments and kept.tape.head == model.head
+  expect kept.day == model.day and kept.diary.size == model.turns * 3
+  expect numbers(tab) == model.moments.map(it => if it.number > 0 { "{it.number}" } else { "" })
+  expect cells(tab, ".at-risk") == model.doomed()
+}
+
+fn play_in_both(tab: BrowserTab, edit model: Model, offer: Activity) {
+  if model.is_night() {
+    wait(1s)  // "Wake up" is where "Skip" was, and would ignore a double press.
+    tab.click("Wake up")
+  }
+
+  tab.click(words.offer(offer))
+  tab.click("Skip")
+  model.play(if offer == :daydream { none } else { offer })
+}
+
+type Tool = protect | splice | wind
+
+fn edit_in_both(tab: BrowserTab, edit model: Model, tool: Tool, first: Int, last: Int, after: Int) {
+  tab.click(moment(first))
+  if last != first { tab.click(moment(last)) }
+  match tool {
+    :protect => {
+      tab.press("p")
+      model.toggle_protection(first, last)
+    }
+    :splice => {
+      tab.click("Splice")
+      tab.click(moment(after))
+      model.splice(first, last, after)
+    }
+    :wind => {
+      tab.click("Wind to here")
+      model.head = first
+    }
+  }
+}
+
+test "the page agrees with a plain model, through two days of edits and a storm" with test_tabs {
+  set_time_limit(240s)
+  var dice = random.new(each(1, 2))
+  var model = Model { moments: Life().tape.moments, head: 24 }
+  tab = open_page()
+  while model.day < 3 {
+    for _ in 0..2 {
+      before = copy model
+      first = dice.below(36)
+      last = min(first + dice.below(14), 35)
+      edit_in_both(tab, edit model, Tool.all[dice.below(3)], first, last, dice.below(36))
+      expect_same(tab, model)
+
+      // Winds are undone a spell at a time, which pencil.tests covers.
+      if model.moments != before.moments and dice.below(4) == 0 {
+        tab.click("Undo")
+        model = before
+        expect_same(tab, model)
+      }
+    }
+
+    play_in_both(tab, edit model, Activity.all[dice.below(Activity.all.size)])
+    expect tab.is_disabled("Undo")
+    expect_same(tab, model)
+  }
+}
