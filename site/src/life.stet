@@ -4,8 +4,7 @@ import ./activity { Activity }
 import ./habit { Habit }
 import ./recall
 import ./tape {
-  Gap, Position, Stretch, Tape, keeps_protected, is_due, length, recordings_add_up, records_many,
-  records_one,
+  Gap, Position, Stretch, Tape, keeps_protected, is_due, length, records_many, records_one,
 }
 import ./turn { moments_per_turn }
 
@@ -123,9 +122,7 @@ pub fn Life.play(edit self, offer: Activity?) -> List<Beat> {
   if @is_night() { return [] }
   var beats = @take_turn(offer, if offer is none { :itself } else { :owner })
   if is_stormy(@day) and @diary.size == thunder_moment {
-    spec calm = @tape
     beats.append(@take_turn(:fright, :thunder))
-    proof recordings_add_up(old @tape, moments_per_turn, calm, moments_per_turn, @tape)
   }
 
   beats

@@ -2,7 +2,7 @@
 // runs this.
 import ./activity { Activity }
 import ./life { Life, moments_per_day, turns_per_day }
-import ./tape { recordings_add_up, records_many }
+import ./tape { records_many }
 import ./turn { moments_per_turn }
 
 // Plays the rest of the day, or at night the next day. Offers that come after nightfall do nothing.
@@ -31,15 +31,7 @@ pub fn at_nightfall(life: Life, offers: [Activity?; turns_per_day]) -> Life {
     invariant later.is_night() or later.diary.size >= turns * moments_per_turn
     invariant records_many(life.tape, later.diary.size - lived, later.tape)
 
-    spec before = later
-    _beats = later.play(offer)
-    proof recordings_add_up(
-      life.tape,
-      before.diary.size - lived,
-      before.tape,
-      _beats.size,
-      later.tape,
-    )
+    _ = later.play(offer)
   }
 
   later

@@ -169,7 +169,6 @@ pub fn Tape.at_risk(self, count: Int) -> List<Position> {
     spec before = future
     place = future.record(:daydream) else break
     proof one_recording(before, :daydream, future)
-    proof recordings_add_up(self, done, before, 1, future)
     if not places.has(place) { places.push(place) }
   }
 

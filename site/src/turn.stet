@@ -1,9 +1,7 @@
 // A turn is three moments. Someone else may choose the first, and the pet chooses the rest.
 import ./activity { Activity }
 import ./recall
-import ./tape {
-  Position, Tape, keeps_protected, one_recording, recordings_add_up, records_many, records_one,
-}
+import ./tape { Position, Tape, keeps_protected, one_recording, records_many, records_one }
 
 pub const moments_per_turn = 3
 
@@ -57,8 +55,6 @@ pub fn play_out(tape: Tape, opening: Activity?) -> List<Step> {
     one_recording(tape, first.activity, first.tape)
     one_recording(first.tape, second.activity, second.tape)
     one_recording(second.tape, third.activity, third.tape)
-    recordings_add_up(tape, 1, first.tape, 1, second.tape)
-    recordings_add_up(tape, 2, second.tape, 1, third.tape)
   }
 
   [first, second, third]

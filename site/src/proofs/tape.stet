@@ -1,10 +1,5 @@
-// The lemmas that get from recording one moment to recording many.
+// The lemma that gets from recording one moment to recording many.
 part of tape
-
-pub proof fn recordings_add_up(start: Tape, count: Int, middle: Tape, more: Int, end: Tape) {
-  require count >= 0, more >= 0, records_many(start, count, middle), records_many(middle, more, end)
-  claim records_many(start, count + more, end)
-}
 
 // The head moves past one free place, so every other has one fewer in front of it.
 pub proof fn one_recording(before: Tape, activity: Activity, after: Tape) {
@@ -13,7 +8,6 @@ pub proof fn one_recording(before: Tape, activity: Activity, after: Tape) {
 
   if before.next_free() is some(place) {
     prove free_before(before, place) == 0 by {
-      unfold free_before(before, place)
       count_range(range_list(0, length), i => is_free_before(before, i, place))
     }
 
@@ -24,6 +18,8 @@ pub proof fn one_recording(before: Tape, activity: Activity, after: Tape) {
     } by {
       unfold free_before(before, position)
       unfold free_before(after, position)
+
+      // The two counts differ only at the place that was recorded over.
       count_differs_at(
         range_list(0, length),
         place,
