@@ -25,21 +25,52 @@ The pet is saved in your browser. "How it works" lists the keys, and can start a
 
 ## The rules
 
-These are proved for every tape, in tape.stet, recall.stet, turn.stet and life.stet:
+### Proved
 
-- **The tape always holds 36 moments.**
-- **Splicing only rearranges them.** The stretch arrives whole, and the rest keep their order.
-  Winding changes no moment.
+- **The tape always holds 36 moments.** (`Tape`)
+- **Splicing only rearranges them.** The stretch arrives whole, between the two moments on either
+  side of the chosen gap, and the rest keep their order. Winding changes no moment. (`Tape.splice`,
+  `Tape.wind`)
 - **The pet follows the longest matching run, and the latest recorded if there's a tie.** It does
-  what's next on the tape after that run.
-- **A protected moment is never recorded over,** by a turn or by a storm. A new moment replaces the
-  first unprotected one that the head comes to, and no other.
+  what's next on the tape after that run. A turn opens with the owner's offer, if there is one, and
+  a storm with a fright. The pet decides every other moment by this rule. (recall.stet, `Life.play`)
+- **A protected moment is never recorded over,** by a turn or by a storm. Each new moment replaces
+  the first unprotected one that the head comes to, and the head stops just past it. A turn does
+  nothing else to the tape. (`Tape.record`, `play_out`, `Life.play`)
+- **No handler loses a protected moment.** The page only changes the saved pet through one function,
+  or replaces it after a yes in a dialog. Only a turn loses any moment, and a moment stays protected
+  until it's unprotected or an edit is undone. (app.stet, `Life.apply`)
+- **Between turns, the red stripes mark just the moments that the rest of the day records over,** or
+  at night the next day, unless the tape is edited first. That's so whatever is offered, with or
+  without a storm, and however little tape is free. (`Life.at_risk`, stripes.stet)
 
-The proofs are about calls that return, so they don't rule out a panic.
+### Where the proofs stop
 
-Everything else is only tested: that the buttons and gestures call those rules rightly, what the
-page draws and says, Undo, saving, two tabs, when days end and storms come, stickers, hints and
-hats. No test listens to the sound.
+- They're about calls that return, so they don't rule out a panic. The 36, and the four moments that
+  the pet compares, are constants that only the tests pin down.
+- They end at values. That a gesture picks the right gap, that a button sends the right offer or
+  edit, and that the stripes are drawn on the right cells, are only tested.
+- The one function that changes the saved pet, `pet.save`, is a single line that calls `Life.apply`.
+  That line is only tested. The mute button may also write to storage, where it has its own key.
+- The claims in app.stet rely on Stet's experimental model of a page.
+- The stripes' proof needs a diary of whole turns. A new pet has one and every change keeps it so,
+  but a save that was edited by hand may not.
+- A browser has no lock on its storage, so if two tabs save within a few milliseconds, one change
+  may be lost.
+
+### Checked as the page runs
+
+- Undo is refused if the tape has changed since the edit, as by another tab, or if the earlier tape
+  lacks any of the moments.
+- A saved tape is set aside unless it has 36 moments, each with its own number.
+
+### Only tested
+
+Everything else: what the page draws and says, the stripes while a turn is acted out, dragging by
+mouse and by finger, which edit Undo takes back, saving, two tabs, stickers, hints and hats. One test
+plays two days of random edits and turns on the page, and compares the tape and the stripes with a
+plain model (model.tests) after each. Another clicks about at random, and watches for lost moments.
+No test listens to the sound.
 
 ## Where the brief was silent
 
@@ -52,7 +83,9 @@ hats. No test listens to the sound.
 - The tape can be edited at any time, though night is the pause that's meant for it.
 - A protected stretch can be spliced, or spliced into, and its moments stay protected. If the whole
   tape is protected, nothing is recorded.
-- Undo takes back edits since the last turn, and never a turn.
+- Undo takes back edits since the last turn, and never a turn or another tab's work.
+- A turn is saved all at once, and then acted out. So it's too late to protect a striped moment that
+  the present turn is about to reach.
 
 ## The code
 
@@ -61,6 +94,7 @@ It's all in site/src.
 | Files | What they have |
 |-|-|
 | tape, recall, turn, life | The rules, with their claims |
+| stripes, proofs/tape | The proof about the red stripes |
 | activity, habit, hint, temperament, belt | Other types and plain functions |
 | pet, bench | The saved pet, the acting out of a turn, and the selection |
 | cassette, room, creature, props, hats, pencil, sound | The picture and the notes |
