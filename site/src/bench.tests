@@ -138,6 +138,23 @@ test "an edit that follows an unheard turn is undone without that turn" {
   expect strip(tab) == "mgmGM" and tab.is_disabled("Undo")
 }
 
+test "a turn doesn't record over moments that this tab showed as safe" {
+  tab = open_with("mgfs")
+  change_unheard(tab, (edit life) => life.edit_tape(:wind(-4)))
+  expect cells(tab, ".at-risk")[0] == 4
+  tab.click("Sing")
+  wait(10s)
+  expect strip(tab) == "mgfs" and cells(tab, ".at-risk")[0] == 0
+}
+
+test "Unprotect spares a moment that an unheard splice has put in the picked one's place" {
+  tab = open_with("mgfs")
+  for target in [moment(0), moment(1), "Protect", moment(0)] { tab.click(target) }
+  change_unheard(tab, (edit life) => life.edit_tape(:splice(Stretch { first: 0, last: 0 }, 4)))
+  tab.click("Unprotect")
+  expect strip(tab) == "GfsM"
+}
+
 test "the arrow keys go round the loop" {
   tab = open_page()
   tab.press_in(moment(0), "left")
