@@ -215,8 +215,11 @@ pub spec fn spares_protected(before: Tape, change: Change, after: Tape) -> Bool 
   }
 }
 
-// Returns the moments that were lived, if the change was a turn.
-pub fn Life.apply(edit self, change: Change) -> List<Beat> {
+// Makes a change that the owner chose while looking at `seen`. Returns the moments that were lived,
+// if it was a turn.
+pub fn Life.apply(edit self, change: Change, seen: Tape) -> List<Beat> {
+  // Nothing is done to a tape that the owner hasn't seen.
+  claim seen == old @tape or identical(@tape, old @tape)
   claim spares_protected(old @tape, change, @tape)
   claim if (old self).is_between_turns() { @is_between_turns() }
 

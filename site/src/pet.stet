@@ -43,7 +43,8 @@ pub live name = if @life.name.is_blank() { "Your pet" } else { @life.name.trim()
 // Every change to the saved pet goes through here, as app.stet claims. Returns the tape that the
 // change was made to, which another tab may have saved, and any moments that were lived.
 fn save(change: Change) -> ignorable (Tape, List<Beat>) {
-  @saved.change(it => (copy it.tape, it.apply(change)))
+  seen = copy @life.tape
+  @saved.change(it => (copy it.tape, it.apply(change, seen)))
 }
 
 pub fn play(offer: Activity?) {
