@@ -40,6 +40,7 @@ The pet is saved in your browser. "How it works" lists the keys, and can start a
 - **No handler loses a protected moment.** The page only changes the saved pet through one function,
   or replaces it after a yes in a dialog. Only a turn loses any moment, and a moment stays protected
   until it's unprotected or an edit is undone. (app.stet, `Life.apply`)
+- **A tab that has missed a change to the tape can't play on it or edit it.** (`Life.apply`)
 - **Between turns, the red stripes mark just the moments that the rest of the day records over,** or
   at night the next day, unless the tape is edited first. That's so whatever is offered, with or
   without a storm, and however little tape is free. (`Life.at_risk`, stripes.stet)
@@ -60,8 +61,7 @@ The pet is saved in your browser. "How it works" lists the keys, and can start a
 
 ### Checked as the page runs
 
-- Undo is refused if the tape has changed since the edit, as by another tab, or if the earlier tape
-  lacks any of the moments.
+- Undo is refused if the earlier tape lacks any of the moments.
 - A saved tape is set aside unless it has 36 moments, each with its own number.
 
 ### Only tested

@@ -127,13 +127,16 @@ test "Undo keeps a protection that this tab hasn't heard of" {
   expect strip(tab) == "mGf" and tab.is_disabled("Undo")
 }
 
-test "an edit that follows an unheard turn is undone without that turn" {
+test "an edit that follows an unheard turn is refused once, and then undone without that turn" {
   tab = open_with("mgf")
   tab.click("Wind back")
   change_unheard(tab, feed_and_protect)
-  tab.click(moment(0))
-  tab.click("Protect")
-  expect strip(tab) == "MgmGM"
+  for expected in ["mgmGM", "MgmGM"] {
+    tab.click(moment(0))
+    tab.click("Protect")
+    expect strip(tab) == expected
+  }
+
   tab.click("Undo")
   expect strip(tab) == "mgmGM" and tab.is_disabled("Undo")
 }
@@ -143,8 +146,18 @@ test "a turn doesn't record over moments that this tab showed as safe" {
   change_unheard(tab, (edit life) => life.edit_tape(:wind(-4)))
   expect cells(tab, ".at-risk")[0] == 4
   tab.click("Sing")
+  expect tab.is_visible("Another tab has changed the tape. Take a look, and try again.")
   wait(10s)
   expect strip(tab) == "mgfs" and cells(tab, ".at-risk")[0] == 0
+}
+
+test "a name that's typed after an unheard turn keeps that turn" {
+  tab = open_with("mgf")
+  tab.click("Wind back")
+  change_unheard(tab, feed_and_protect)
+  tab.press_in("Name", "a")
+  expect saved_life(tab).name != "Miso" and saved_life(tab).name == tab.value("Name")
+  expect strip(tab) == "mgmGM" and tab.is_disabled("Undo")
 }
 
 test "Unprotect spares a moment that an unheard splice has put in the picked one's place" {

@@ -40,12 +40,7 @@ pub data Beat { entry: Entry, is_odd: Bool, place: Position?, before: Life, afte
 pub type Edit = wind(Int) | set_protected(Stretch, Bool) | splice(Stretch, Gap)
 
 // Everything that the page can do to a life.
-pub type Change =
-  | play(Activity?)
-  | wake
-  | rename(Text)
-  | edit_tape(Edit)
-  | undo(edited: Tape, earlier: Tape)
+pub type Change = play(Activity?) | wake | rename(Text) | edit_tape(Edit) | undo(Tape)
 
 pub fn Life.new() -> Life {
   claim result.is_between_turns()
@@ -193,21 +188,21 @@ pub fn Life.edit_tape(edit self, change: Edit) {
   }
 }
 
-// Takes back the edit that turned `earlier` into `edited`, unless the tape has changed since.
-pub fn Life.undo(edit self, edited: Tape, earlier: Tape) {
+// Takes back an edit, by going back to the tape as it was before.
+pub fn Life.undo(edit self, earlier: Tape) {
   // Whatever it's given, it loses no moment, so it can't take back what a turn recorded.
   claim every memory in (old @tape).moments { @tape.holds(memory) }
-  spec is_fair = old @tape == edited and every memory in edited.moments { earlier.holds(memory) }
+  spec is_fair = every memory in (old @tape).moments { earlier.holds(memory) }
   claim identical(self, Life { ..old self, tape: if is_fair { earlier } else { old @tape } })
 
-  if @tape == edited and edited.moments.all(memory => earlier.holds(memory)) { @tape = earlier }
+  if @tape.moments.all(memory => earlier.holds(memory)) { @tape = earlier }
 }
 
 // Whether every protected moment is still on the tape. It has to be protected still, unless the
 // change was to unprotect that very moment, or to undo an edit.
 pub spec fn spares_protected(before: Tape, change: Change, after: Tape) -> Bool {
   every i, memory in before.moments {
-    may_unprotect = change is :undo(_, _)
+    may_unprotect = change is :undo(_)
       or (change is :edit_tape(:set_protected(stretch, false)) and stretch.has(i))
     if memory.is_protected {
       if may_unprotect { after.holds(memory) } else { after.moments.has(memory) }
@@ -216,29 +211,33 @@ pub spec fn spares_protected(before: Tape, change: Change, after: Tape) -> Bool 
 }
 
 // Makes a change that the owner chose while looking at `seen`. Returns the moments that were lived,
-// if it was a turn.
-pub fn Life.apply(edit self, change: Change, seen: Tape) -> List<Beat> {
+// if it was a turn, or none if the change is refused.
+pub fn Life.apply(edit self, change: Change, seen: Tape) -> List<Beat>? {
   // Nothing is done to a tape that the owner hasn't seen.
   claim seen == old @tape or identical(@tape, old @tape)
+  claim (result is none) == (seen != old @tape and change is not :rename(_))
+  claim if result is none { identical(self, old self) }
+
   claim spares_protected(old @tape, change, @tape)
   claim if (old self).is_between_turns() { @is_between_turns() }
 
   // A turn is just what `play` makes of the offer, and nothing else loses a moment.
-  claim if change is :play(offer) {
-    leads_to(old self, result, self)
-      and any Life.play(_, given) returned beats { given == offer and beats == result }
+  claim if change is :play(offer) and result is some(lived) {
+    leads_to(old self, lived, self)
+      and any Life.play(_, given) returned beats { given == offer and beats == lived }
   }
 
-  claim if change is not :play(_) {
-    result.is_empty() and every memory in (old @tape).moments { @tape.holds(memory) }
+  claim if change is not :play(_) and result is some(lived) {
+    lived.is_empty() and every memory in (old @tape).moments { @tape.holds(memory) }
   }
 
+  if seen != @tape and change is not :rename(_) { return none }
   match change {
     :play(offer) => return @play(offer)
     :wake => @wake()
     :rename(name) => @name = name
     :edit_tape(made) => @edit_tape(made)
-    :undo(edited, earlier) => @undo(edited, earlier)
+    :undo(earlier) => @undo(earlier)
   }
 
   []

@@ -69,11 +69,11 @@ test "a habit earns its sticker once, and only if the pet finishes it by itself"
 test "any edit can be undone, and a turn can't" (change: Edit) {
   var life = Life()
   life.edit_tape(change)
-  life.undo(copy life.tape, Life().tape)
+  life.undo(Life().tape)
   expect life == Life()
   _ = life.play(:meal)
   played = copy life
-  life.undo(played.tape, Life().tape)
+  life.undo(Life().tape)
   expect life == played
 }
 

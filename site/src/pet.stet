@@ -2,6 +2,7 @@
 // out, so nothing is lost if the acting is cut short.
 import storage
 import extra/undo
+import widgets/toasts
 import ./activity { Activity }
 import ./life { Beat, Change, Edit, Life }
 import ./sound
@@ -40,17 +41,21 @@ pub live temperament = temperament_of(@shown.tape)
 
 pub live name = if @life.name.is_blank() { "Your pet" } else { @life.name.trim() }
 
-// Every change to the saved pet goes through here, as app.stet claims. Returns the tape that the
-// change was made to, which another tab may have saved, and any moments that were lived.
-fn save(change: Change) -> ignorable (Tape, List<Beat>) {
+// Every change to the saved pet goes through here, as app.stet claims. Returns any moments that
+// were lived, or none if another tab has changed the tape and this one hadn't heard.
+fn save(change: Change) -> ignorable List<Beat>? {
   seen = copy @life.tape
-  @saved.change(it => (copy it.tape, it.apply(change, seen)))
+  beats = @saved.change(it => it.apply(change, seen))
+  if beats is none {
+    toasts.show("Another tab has changed the tape. Take a look, and try again.", kind: :warning)
+  }
+
+  beats
 }
 
 pub fn play(offer: Activity?) {
   settle()
-  (_, beats) = save(:play(offer))
-  act_out(beats)
+  if save(:play(offer)) is some(beats) { act_out(beats) }
 }
 
 action act_out(beats: List<Beat>) {
@@ -112,12 +117,8 @@ fn settle() {
 
 pub fn edit_tape(change: Edit) {
   skip_acting()
-  expected = copy @life.tape
-  (before, _) = save(:edit_tape(change))
-
-  // Another tab has changed the tape, and this one hadn't heard.
-  if before != expected { settle() }
-  if @life.tape == before { return }
+  before = copy @life.tape
+  if save(:edit_tape(change)) is none or @life.tape == before { return }
   if not (@is_winding and change is :wind(_)) { @edits.record(before) }
   @is_winding = change is :wind(_)
   if @is_winding {
@@ -127,9 +128,6 @@ pub fn edit_tape(change: Edit) {
 
 pub fn undo_edit() {
   @is_winding = false
-  edited = copy @life.tape
-  var earlier = copy edited
-  if not @edits.undo(edit earlier) { return }
-  save(:undo(edited, earlier))
-  if @life.tape != earlier { settle() }
+  var earlier = copy @life.tape
+  if @edits.undo(edit earlier) { save(:undo(earlier)) }
 }
