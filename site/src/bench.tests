@@ -96,6 +96,34 @@ test "two tabs share the pet, and neither can undo the other's work" {
   expect strip(other) == "mgmgm" and one.is_disabled("Undo")
 }
 
+test "a splice in another tab doesn't leave a different moment selected" {
+  one = open_with("mgfs")
+  other = open_page()
+  one.click(moment(2))
+  for target in [moment(0), "Splice", moment(3)] { other.click(target) }
+  one.press("p")
+  expect strip(one) == "gfsm" and one.is_disabled("Protect")
+}
+
+test "a new pet's tape has nothing selected or cut" {
+  tab = open_page()
+  for target in [moment(1), "Splice", "How it works", "Start a new pet", "Say goodbye"] {
+    tab.click(target)
+  }
+
+  tab.click(moment(5))
+  expect strip(tab) == "mgbcnsdgmcfcsngbmsdcgmcn"
+}
+
+test "picking a moment that the turn has already taken selects no other" {
+  tab = open_with("mgfsnbcm")
+  for target in [moment(0), "Wind to here", "Bathe"] { tab.click(target) }
+  expect tab.name_of(moment(2)) == "fright #3, about to be recorded over"
+  tab.click(moment(2))
+  tab.press("p")
+  expect strip(tab) == "bcmsnbcm"
+}
+
 // Saves a change as another tab would, while this one is frozen and doesn't hear of it.
 fn change_unheard(tab: BrowserTab, change: fn(edit Life)) {
   var life = saved_life(tab)
