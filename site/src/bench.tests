@@ -201,3 +201,41 @@ test "the arrow keys go round the loop" {
   tab.press_in(moment(0), "left")
   expect tab.is_focused(moment(35))
 }
+
+// The numbers of the moments that are protected in the saved pet.
+fn protected_numbers(tab: BrowserTab) -> List<Int> {
+  saved_life(tab).tape.moments.filter(it => it.is_protected).map(it => it.number).sorted()
+}
+
+test "whatever another tab does to the tape, Protect takes the picked moments or none" (
+  picked: Stretch,
+  moved: Stretch,
+  gap: Gap,
+  has_turn: Bool,
+  is_heard: Bool,
+) {
+  var life = Life()
+  wanted = life.tape.moments[picked.first..picked.last + 1].map(it => it.number).sorted()
+  tab = open_page()
+  tab.press_in(moment(picked.first), "enter")
+  if picked.size() > 1 { tab.press_in(moment(picked.last), "enter") }
+
+  life.edit_tape(:splice(moved, gap))
+  if has_turn { _ = life.play(none) }
+  tab.store(:local, "cassette-pet", json.encode(life), is_heard: is_heard)
+  tab.press("p")
+  expect protected_numbers(tab) == wanted or (life != Life() and protected_numbers(tab).is_empty())
+}
+
+test "at any point of a turn, Protect takes the moment that was drawn or none" {
+  tab = open_page()
+  tab.click("Mute")
+  tab.click("Feed")
+  wait(each(0s, 2s, 3s, 6s))
+  position = each(23..=27)
+  drawn = tab.texts(moment(position))[0].to_int() else position - 35
+  is_left = saved_life(tab).tape.moments.any(it => it.number == drawn)
+  tab.press_in(moment(position), "enter")
+  tab.press("p")
+  expect protected_numbers(tab) == if is_left { [drawn] } else { [] }
+}
