@@ -41,6 +41,8 @@ The pet is saved in your browser. "How it works" lists the keys, and can start a
   or replaces it after a yes in a dialog. Only a turn loses any moment, and a moment stays protected
   until it's unprotected or an edit is undone. (app.stet, `Life.apply`)
 - **A tab that has missed a change to the tape can't play on it or edit it.** (`Life.apply`)
+- **The selection is the moments that were picked,** wherever they now are. If they've been parted
+  or recorded over, nothing is selected. (`Tape.stretch_of`)
 - **Between turns, the red stripes mark just the moments that the rest of the day records over,** or
   at night the next day, unless the tape is edited first. That's so whatever is offered, with or
   without a storm, and however little tape is free. (`Life.at_risk`, stripes.stet)
@@ -85,7 +87,7 @@ No test listens to the sound.
   tape is protected, nothing is recorded.
 - Undo takes back edits since the last turn, and never a turn or another tab's work.
 - A turn is saved all at once, and then acted out. So it's too late to protect a striped moment that
-  the present turn is about to reach.
+  the present turn is about to reach, and picking one says so.
 
 ## The code
 

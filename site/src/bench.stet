@@ -1,59 +1,72 @@
 // What the owner has selected on the unrolled tape, and what the tools do with it.
+import widgets/toasts
 import ./life { moments_per_day }
 import ./pet
-import ./tape { Gap, Position, Stretch }
+import ./tape { Gap, Memory, Position, Stretch }
 import ./words
 
-pub var selection: Stretch? = none
+// The selection is kept as moments and not as places, since the tape can change under it.
+var picked = List<Memory>()
 
-// The moment that was picked first, while a second pick could still make a stretch of it.
-var anchor: Position? = none
+pub live selection: Stretch? = pet.life.tape.stretch_of(@picked)
 
-// Whether the selection has been cut out. The tape doesn't change until it's given a new place.
-pub var is_cut = false
+// While it's `open`, a second pick could still make a stretch of the one moment. While it's `cut`,
+// it's waiting for a new place, and the tape doesn't change until it has one.
+type Stage = open | closed | cut
+
+var stage = Stage.closed
+
+live anchor: Position? = if @stage == :open { @selection?.first } else { none }
+
+pub live is_cut = @stage == :cut and @selection is not none
 
 pub live is_selection_protected =
   @selection is some(stretch) and pet.life.tape.is_protected(stretch)
 
-// New moments may have been recorded over the ones that were selected.
+// A turn ends the work on the tape.
 task forget_selection {
   restart on pet.life.tape.latest_number
 
   deselect()
 }
 
-pub fn deselect() { select(none) }
+pub fn deselect() { @picked = [] }
 
-fn select(stretch: Stretch?) {
-  @selection = stretch
-  @anchor = none
-  @is_cut = false
+fn select(first: Position, last: Position) { @picked = pet.life.tape.moments[first..last + 1] }
+
+// Finds a moment that was drawn. A turn is saved before it's acted out, so it may have gone.
+fn reach_for(memory: Memory) -> Position? {
+  pet.skip_acting()
+  if pet.life.tape.stretch_of([memory]) is some(found) { return found.first }
+  toasts.show("Too late: this turn has recorded over {words.label(memory)}.", kind: :warning)
+  none
 }
 
-pub fn pick(position: Position) {
-  pet.skip_acting()
+pub fn pick(memory: Memory) {
+  position = reach_for(memory) else return
   if @is_cut { return splice_at(position + 1) }
   match @anchor {
     some(start) if start == position => deselect()
-    some(start) => select(Stretch { first: min(start, position), last: max(start, position) })
+    some(start) => {
+      select(min(start, position), max(start, position))
+      @stage = :closed
+    }
     none => {
-      select(Stretch { first: position, last: position })
-      @anchor = position
+      select(position, position)
+      @stage = :open
     }
   }
 }
 
 pub fn toggle_cut() {
-  @is_cut = not @is_cut and @selection is not none
-  @anchor = none
+  @stage = if @is_cut { :closed } else { :cut }
 }
 
 // Cuts out the selection if this moment is in it, and otherwise just this moment.
-pub fn lift(position: Position) {
-  pet.skip_acting()
-  if not is_selected(position) { select(Stretch { first: position, last: position }) }
-  @anchor = none
-  @is_cut = true
+pub fn lift(memory: Memory) {
+  position = reach_for(memory) else return
+  if not is_selected(position) { select(position, position) }
+  @stage = :cut
 }
 
 pub fn is_selected(position: Position) -> Bool { @selection?.has(position) else false }
@@ -67,13 +80,13 @@ pub fn accepts(gap: Gap) -> Bool {
 pub fn splice_at(gap: Gap) {
   stretch = @selection else return
   pet.edit_tape(:splice(stretch, gap))
-  select(stretch.moved_to(gap))
+  @stage = :closed
 }
 
 pub fn toggle_protection() {
   stretch = @selection else return
   pet.edit_tape(:set_protected(stretch, not @is_selection_protected))
-  select(stretch)
+  @stage = :closed
 }
 
 pub fn wind_to_selection() {

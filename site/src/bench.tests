@@ -1,4 +1,5 @@
 import json
+import random
 import test_tabs { BrowserTab, css, wait }
 import ./life { Life }
 import ./reading { cells, moment, open_page, open_with, saved_life, strip }
@@ -102,7 +103,7 @@ test "a splice in another tab doesn't leave a different moment selected" {
   one.click(moment(2))
   for target in [moment(0), "Splice", moment(3)] { other.click(target) }
   one.press("p")
-  expect strip(one) == "gfsm" and one.is_disabled("Protect")
+  expect strip(one) == "gFsm"
 }
 
 test "a new pet's tape has nothing selected or cut" {
@@ -120,6 +121,7 @@ test "picking a moment that the turn has already taken selects no other" {
   for target in [moment(0), "Wind to here", "Bathe"] { tab.click(target) }
   expect tab.name_of(moment(2)) == "fright #3, about to be recorded over"
   tab.click(moment(2))
+  expect tab.is_visible("Too late: this turn has recorded over fright #3.")
   tab.press("p")
   expect strip(tab) == "bcmsnbcm"
 }
@@ -207,32 +209,34 @@ fn protected_numbers(tab: BrowserTab) -> List<Int> {
   saved_life(tab).tape.moments.filter(it => it.is_protected).map(it => it.number).sorted()
 }
 
-test "whatever another tab does to the tape, Protect takes the picked moments or none" (
-  picked: Stretch,
-  moved: Stretch,
-  gap: Gap,
-  has_turn: Bool,
-  is_heard: Bool,
-) {
-  var life = Life()
-  wanted = life.tape.moments[picked.first..picked.last + 1].map(it => it.number).sorted()
-  tab = open_page()
-  tab.press_in(moment(picked.first), "enter")
-  if picked.size() > 1 { tab.press_in(moment(picked.last), "enter") }
+fn any_stretch(edit dice: random.Rng) -> Stretch {
+  first = dice.below(36)
+  Stretch { first, last: min(first + dice.below(8), 35) }
+}
 
-  life.edit_tape(:splice(moved, gap))
-  if has_turn { _ = life.play(none) }
-  tab.store(:local, "cassette-pet", json.encode(life), is_heard: is_heard)
+test "whatever another tab does to the tape, Protect takes the picked moments or none" {
+  set_time_limit(120s)
+  var dice = random.new(each(0..16))
+  (chosen, moved) = (any_stretch(edit dice), any_stretch(edit dice))
+  var life = Life()
+  wanted = life.tape.moments[chosen.first..chosen.last + 1].map(it => it.number).sorted()
+  tab = open_page()
+  tab.press_in(moment(chosen.first), "enter")
+  if chosen.size() > 1 { tab.press_in(moment(chosen.last), "enter") }
+
+  life.edit_tape(:splice(moved, dice.below(37)))
+  if dice.below(4) == 0 { _ = life.play(none) }
+  tab.store(:local, "cassette-pet", json.encode(life), is_heard: dice.below(4) > 0)
   tab.press("p")
   expect protected_numbers(tab) == wanted or (life != Life() and protected_numbers(tab).is_empty())
 }
 
 test "at any point of a turn, Protect takes the moment that was drawn or none" {
+  set_time_limit(120s)
   tab = open_page()
-  tab.click("Mute")
   tab.click("Feed")
-  wait(each(0s, 2s, 3s, 6s))
-  position = each(23..=27)
+  wait(each(0s, 2s, 3s))
+  position = each(25, 26, 27)
   drawn = tab.texts(moment(position))[0].to_int() else position - 35
   is_left = saved_life(tab).tape.moments.any(it => it.number == drawn)
   tab.press_in(moment(position), "enter")

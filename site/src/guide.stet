@@ -1,5 +1,6 @@
 // The inlay card, which explains the toy.
 import widgets/dialog
+import ./bench
 import ./keys { KeyList }
 import ./life
 import ./pet
@@ -46,6 +47,8 @@ fn start_over() -> Bool {
     accept: "Say goodbye",
     is_destructive: true,
   )
-  if is_sure { pet.start_over() }
-  is_sure
+  if not is_sure { return false }
+  pet.start_over()
+  bench.deselect()
+  true
 }

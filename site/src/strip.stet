@@ -19,7 +19,7 @@ var tab_stop: Position = 0
 // Where the stretch that's being dragged would go in, if it were dropped now.
 var aimed_gap: Gap? = none
 
-live drag = dragging.drag<Position>(
+live drag = dragging.drag<Memory>(
   on.lift: bench.lift(value),
   on.follow: aim(),
   on.drop: drop(),
@@ -116,8 +116,8 @@ view Cell(position: Position, memory: Memory) {
       aria-pressed={@is_selected}
       tabindex={if position == @tab_stop { 0 } else { -1 }}
       on.focus={@tab_stop = position}
-      on.pointerdown={@drag.begin(position, event.handle)}
-      on.click={bench.pick(position)}
+      on.pointerdown={@drag.begin(memory, event.handle)}
+      on.click={bench.pick(memory)}
     >
       <words.Symbol activity={memory.activity}/>
       <small>

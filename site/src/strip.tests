@@ -81,6 +81,15 @@ test "a drag that ends off the tape, or with Escape, changes nothing" {
   expect strip(tab) == "dsmgbnc" and cells(tab, ".cut").is_empty() and tab.is_disabled("Undo")
 }
 
+test "dragging a moment that the turn has already taken splices no other" {
+  tab = open_with("mgfsnbcm")
+  for target in [moment(0), "Wind to here", "Bathe"] { tab.click(target) }
+  carry(tab, 2, 6, 3.0)
+  tab.pointer_up()
+  expect strip(tab) == "bcmsnbcm" and tab.is_disabled("Undo")
+  expect tab.is_visible("Too late: this turn has recorded over fright #3.")
+}
+
 // A finger lifts a moment by resting on it.
 fn carry_by_finger(tab: BrowserTab, from: Int, to: Int, x: F64) {
   tab.finger_down(moment(from), 12.0, 20.0)

@@ -94,6 +94,38 @@ pub fn Tape.holds(self, memory: Memory) -> Bool {
   @moments.any(held => Memory { ..held, is_protected: memory.is_protected } == memory)
 }
 
+// Whether these moments lie side by side and in this order from `first`, protected or not.
+fn Tape.has_at(self, first: Position, wanted: [Memory]) -> Bool {
+  claim result
+    == (0 < wanted.size <= length - first and every i, memory in wanted {
+      @moments[first + i].number == memory.number
+        and @moments[first + i].activity == memory.activity
+    })
+
+  if wanted.is_empty() or wanted.size > length - first { return false }
+  for i, memory in wanted {
+    if Memory { ..@moments[first + i], is_protected: memory.is_protected } != memory {
+      return false
+    }
+  }
+
+  true
+}
+
+// Where these moments are now, or none if they've been parted or recorded over.
+pub fn Tape.stretch_of(self, wanted: [Memory]) -> Stretch? {
+  claim match result {
+    some(stretch) => @has_at(stretch.first, wanted) and stretch.size() == wanted.size
+    none => every first in 0..length { not @has_at(first, wanted) }
+  }
+
+  for first in 0..length {
+    if @has_at(first, wanted) { return Stretch { first, last: first + wanted.size - 1 } }
+  }
+
+  none
+}
+
 // Whether `after` is `before` with one more moment recorded. That replaces the first unprotected
 // one that the head comes to, and no other, and the head stops just past it.
 pub spec fn records_one(before: Tape, activity: Activity, after: Tape) -> Bool {
