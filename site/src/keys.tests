@@ -18,3 +18,14 @@ test "typing a name doesn't set off a shortcut" {
   tab.press_in("Name", "p")
   expect strip(tab) == "dsmgb"
 }
+
+test "after a splice, an arrow key goes to the next moment" {
+  tab = open_with("dsmgbncdsmgbnc")
+  tab.press_in(moment(2), "enter")
+  tab.press_in(moment(6), "enter")
+  tab.press("x")
+  tab.press_in(moment(12), "enter")
+  expect tab.is_focused(moment(7))
+  tab.press("right")
+  expect tab.is_focused(moment(8))
+}
