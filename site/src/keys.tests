@@ -29,3 +29,21 @@ test "after a splice, an arrow key goes to the next moment" {
   tab.press("right")
   expect tab.is_focused(moment(8))
 }
+
+test "however the moments move, the arrows and Tab go by the one that has the focus" {
+  set_time_limit(120s)
+  tab = open_with("dsmgbncdsmgbnc")
+  tab.press_in(moment(4), "enter")
+  tab.press_in(moment(6), "enter")
+  tab.press("x")
+  tab.press_in(moment(each(0, 12, 35)), "enter")
+  if each(false, true) {
+    tab.focus(moment(each(2, 11)))
+    tab.press("ctrl+z")
+  }
+
+  [focused] = cells(tab, ":focus-within") else panic("one moment has the focus")
+  expect cells(tab, ":has([tabindex='0'])") == [focused]
+  tab.press("left")
+  expect tab.is_focused(moment((focused + 35) % 36))
+}
