@@ -37,7 +37,7 @@ fn select(first: Position, last: Position) { @picked = pet.life.tape.moments[fir
 // Finds a moment that was drawn. A turn is saved before it's acted out, so it may have gone.
 fn reach_for(memory: Memory) -> Position? {
   pet.skip_acting()
-  if pet.life.tape.stretch_of([memory]) is some(found) { return found.first }
+  if pet.life.tape.position_of(memory) is some(position) { return position }
   toasts.show("Too late: this turn has recorded over {words.label(memory)}.", kind: :warning)
   none
 }

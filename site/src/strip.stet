@@ -13,8 +13,10 @@ import ./words
 live at_risk = pet.shown.at_risk()
 live matched = mind.best_run?.positions() else []
 
-// The Tab key stops at only this moment, and the arrow keys move it.
-var tab_stop: Position = 0
+var last_focused: Memory? = none
+
+// The Tab key stops only here, and the arrow keys go on from here. It moves with its moment.
+live tab_stop: Position = @last_focused.map(it => pet.shown.tape.position_of(it) else 0) else 0
 
 // Where the stretch that's being dragged would go in, if it were dropped now.
 var aimed_gap: Gap? = none
@@ -115,7 +117,7 @@ view Cell(position: Position, memory: Memory) {
       aria-label="{words.label(memory)}{@state}"
       aria-pressed={@is_selected}
       tabindex={if position == @tab_stop { 0 } else { -1 }}
-      on.focus={@tab_stop = position}
+      on.focus={@last_focused = memory}
       on.pointerdown={@drag.begin(memory, event.handle)}
       on.click={bench.pick(memory)}
     >

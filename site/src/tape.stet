@@ -126,6 +126,8 @@ pub fn Tape.stretch_of(self, wanted: [Memory]) -> Stretch? {
   none
 }
 
+pub fn Tape.position_of(self, memory: Memory) -> Position? { @stretch_of([memory])?.first }
+
 // Whether `after` is `before` with one more moment recorded. That replaces the first unprotected
 // one that the head comes to, and no other, and the head stops just past it.
 pub spec fn records_one(before: Tape, activity: Activity, after: Tape) -> Bool {
