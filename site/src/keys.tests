@@ -1,4 +1,4 @@
-import test_tabs
+import test_tabs { BrowserTab }
 import ./reading { cells, moment, open_with, strip }
 
 with test_tabs
@@ -46,4 +46,21 @@ test "however the moments move, the arrows and Tab go by the one that has the fo
   expect cells(tab, ":has([tabindex='0'])") == [focused]
   tab.press("left")
   expect tab.is_focused(moment((focused + 35) % 36))
+}
+
+test "a double click on Protect, or a held P, protects" {
+  tab = open_with("mgf")
+  tab.click(moment(1))
+  tab.press("p")
+  tab.click(moment(0))
+  tab.click(moment(2))
+  if each(true, false) { tab.double_click("Protect") } else { hold(tab, "p", 1) }
+
+  expect strip(tab) == "MGF"
+}
+
+fn hold(tab: BrowserTab, key: Str, repeats: Int) {
+  tab.key_down(key)
+  for _ in 0..repeats { tab.key_repeat(key) }
+  tab.key_up(key)
 }
