@@ -1,4 +1,4 @@
-import test_tabs { BrowserTab }
+import test_tabs { BrowserTab, css }
 import ./reading { cells, moment, open_with, strip }
 
 with test_tabs
@@ -63,4 +63,26 @@ fn hold(tab: BrowserTab, key: Str, repeats: Int) {
   tab.key_down(key)
   for _ in 0..repeats { tab.key_repeat(key) }
   tab.key_up(key)
+}
+
+test "a tool that toggles does so once for a gesture, whichever way it's going" {
+  set_time_limit(120s)
+  tab = open_with("mgf")
+  tab.click(moment(1))
+  (key, off, on, mark) =
+    each(("p", "Protect", "Unprotect", ".protected"), ("x", "Splice", "Splice", ".cut"))
+  was_on = each(false, true)
+  if was_on { tab.press(key) }
+  match each(0..=2) {
+    0 => tab.double_click(if was_on { on } else { off })
+    repeats => hold(tab, key, repeats)
+  }
+
+  expect tab.count(css(".cell{mark}")) == if was_on { 0 } else { 1 }
+}
+
+test "a held key goes on winding" {
+  tab = open_with("mgfsn")
+  hold(tab, "[", 2)
+  expect cells(tab, ":has(.head)") == [2]
 }
