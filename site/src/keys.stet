@@ -27,8 +27,8 @@ pub fn press(event: KeyEvent) {
   match shortcut {
     :wind_back => pet.edit_tape(:wind(-1))
     :wind_on => pet.edit_tape(:wind(1))
-    :cut => bench.toggle_cut()
-    :protect => bench.toggle_protection()
+    :cut => if not event.repeat { bench.toggle_cut() }
+    :protect => if not event.repeat { bench.toggle_protection() }
     :deselect => bench.deselect()
     :undo => bench.undo()
   }

@@ -23,14 +23,17 @@ pub view Workbench() {
   </section>
 }
 
+// The rest of a double click would take back what a toggle has just done.
+fn is_first(click: PointerEvent) -> Bool { click.click_count <= 1 }
+
 view Tools() {
   live has_nothing = bench.selection is none
 
   <div class="tools">
-    <button disabled={@has_nothing} aria-pressed={bench.is_cut} on.click={bench.toggle_cut()}>
+    <button disabled={@has_nothing} aria-pressed={bench.is_cut} on.click={if is_first(event) { bench.toggle_cut() }}>
       <Icon name={icons.scissors}/>"Splice"
     </button>
-    <button disabled={@has_nothing} on.click={bench.toggle_protection()}>
+    <button disabled={@has_nothing} on.click={if is_first(event) { bench.toggle_protection() }}>
       if bench.is_selection_protected {
         <Icon name={icons.lock_open}/>"Unprotect"
       } else {
