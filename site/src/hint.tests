@@ -40,3 +40,10 @@ test "following the hints earns every sticker, however the pet was raised" (offe
 
   for habit in Habit.all { expect follow_hints(edit life, habit) }
 }
+
+test "the hints ask for room when each fresh moment would be lost before it's used" {
+  var tape = tape_of("mgc".repeat(12))
+  tape.set_protected(Stretch { first: 0, last: 33 }, true)
+  var life = Life.with_tape(tape)
+  expect follow_hints(edit life, :disco_bath) or next_hint(life.tape, :disco_bath) == :unprotect
+}
