@@ -47,3 +47,23 @@ test "the hints ask for room when each fresh moment would be lost before it's us
   var life = Life.with_tape(tape)
   expect follow_hints(edit life, :disco_bath) or next_hint(life.tape, :disco_bath) == :unprotect
 }
+
+test "however little is free, the hints earn the sticker or ask for room that's lacking" (
+  offers: [Activity?],
+  free: [Position],
+  habit: Habit,
+) {
+  var life = Life()
+  for offer in offers {
+    life.wake()
+    _ = life.play(offer)
+  }
+
+  life.edit_tape(:set_protected(Stretch { first: 0, last: 35 }, true))
+  for i in free {
+    life.edit_tape(:set_protected(Stretch { first: i, last: i }, false))
+  }
+
+  room = life.tape.moments.count(memory => not memory.is_protected)
+  expect follow_hints(edit life, habit) or (room < 12 and next_hint(life.tape, habit) == :unprotect)
+}

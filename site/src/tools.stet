@@ -30,7 +30,11 @@ view Tools() {
   live has_nothing = bench.selection is none
 
   <div class="tools">
-    <button disabled={@has_nothing} aria-pressed={bench.is_cut} on.click={if is_first(event) { bench.toggle_cut() }}>
+    <button
+      disabled={@has_nothing}
+      aria-pressed={bench.is_cut}
+      on.click={if is_first(event) { bench.toggle_cut() }}
+    >
       <Icon name={icons.scissors}/>"Splice"
     </button>
     <button disabled={@has_nothing} on.click={if is_first(event) { bench.toggle_protection() }}>
