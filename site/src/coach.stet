@@ -18,7 +18,7 @@ pub live goal: Habit? = if @chosen is some(habit) and not pet.shown.stickers.has
 
 // There's no hint during a turn, since the tape that's drawn is still changing.
 live current: Hint? = if @goal is some(habit) and pet.scene is :resting {
-  hint.next_hint(pet.life.tape, habit)
+  hint.next_hint(pet.life, habit)
 } else {
   none
 }

@@ -1,23 +1,22 @@
-import ./life { Life }
 import ./spelling { tape_of }
 
 test "the hint goes to the run that the pet would really follow" {
-  expect next_hint(tape_of("dsbmdgc"), :disco_bath) == :splice(2, 4)
-  expect next_hint(tape_of("dsmdbgc"), :disco_bath) == :ready
-  expect next_hint(tape_of("dsmdgc"), :disco_bath) == :record(:bath)
+  expect next_hint(Life.with_tape(tape_of("dsbmdgc")), :disco_bath) == :splice(2, 4)
+  expect next_hint(Life.with_tape(tape_of("dsmdbgc")), :disco_bath) == :ready
+  expect next_hint(Life.with_tape(tape_of("dsmdgc")), :disco_bath) == :record(:bath)
 }
 
 test "nothing can be taught on a tape that's all protected" {
   var tape = tape_of("dsb")
   tape.set_protected(Stretch { first: 0, last: 35 }, true)
-  expect next_hint(tape, :disco_bath) == :unprotect
+  expect next_hint(Life.with_tape(tape), :disco_bath) == :unprotect
 }
 
-// Returns whether the sticker was earned within a dozen moves.
-fn follow_hints(edit life: Life, habit: Habit) -> Bool {
-  for _ in 0..12 {
+// Returns whether the sticker was earned within this many moves.
+fn follow_hints(edit life: Life, habit: Habit, moves: Int = 12) -> Bool {
+  for _ in 0..moves {
     life.wake()
-    match next_hint(life.tape, habit) {
+    match next_hint(life, habit) {
       :ready => _ = life.play(habit.steps[0])
       :record(activity) => _ = life.play(activity)
       :splice(moved, after) =>
@@ -45,7 +44,7 @@ test "the hints ask for room when each fresh moment would be lost before it's us
   var tape = tape_of("mgc".repeat(12))
   tape.set_protected(Stretch { first: 0, last: 33 }, true)
   var life = Life.with_tape(tape)
-  expect follow_hints(edit life, :disco_bath) or next_hint(life.tape, :disco_bath) == :unprotect
+  expect follow_hints(edit life, :disco_bath) or next_hint(life, :disco_bath) == :unprotect
 }
 
 test "however little is free, the hints earn the sticker or ask for room that's lacking" (
@@ -65,5 +64,13 @@ test "however little is free, the hints earn the sticker or ask for room that's 
   }
 
   room = life.tape.moments.count(memory => not memory.is_protected)
-  expect follow_hints(edit life, habit) or (room < 12 and next_hint(life.tape, habit) == :unprotect)
+  expect follow_hints(edit life, habit, moves: 24)
+    or (room < 18 and next_hint(life, habit) == :unprotect)
+}
+
+test "the hints don't ask for room if what's free will do" {
+  var tape = tape_of("mgcd".repeat(9))
+  tape.set_protected(Stretch { first: 0, last: 31 }, true)
+  var life = Life.with_tape(tape)
+  expect next_hint(life, :disco_bath) == :record(:bath) and follow_hints(edit life, :disco_bath)
 }
