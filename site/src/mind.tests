@@ -19,6 +19,14 @@ test "pointing at an offer shows what it would bring to mind, and records nothin
   expect tab.is_visible("Nothing else on the tape is like its last moment, so it daydreams.")
 }
 
+test "while the tape plays, an offer that's pointed at isn't passed off as lived" {
+  tab = open_with("smncmbg")
+  tab.click("Play the tape")
+  tab.hover("Feed")
+  expect chips(tab, ".lately") == "meal bath game meal"
+  expect tab.texts(css(".mind strong")) == ["After a meal, it would think:"]
+}
+
 test "a button shows just what the pet goes on to do" {
   tab = open_page()
   expect chips(tab, "#habit-bath") == "meal song"
