@@ -27,6 +27,19 @@ test "while the tape plays, an offer that's pointed at isn't passed off as lived
   expect tab.texts(css(".mind strong")) == ["After a meal, it would think:"]
 }
 
+test "in any scene, the heading says so just when a meal is imagined" {
+  set_time_limit(120s)
+  tab = open_with("smncmbg")
+  tab.click(each("Mute", "Play the tape", "Sing"))
+  wait(each(0s, 2s))
+  lived = chips(tab, ".lately")
+  tab.hover("Feed")
+  is_imagined = chips(tab, ".lately") != lived
+  expect tab.is_visible(
+    if is_imagined { "After a meal, it would think:" } else { "What it's thinking:" }
+  )
+}
+
 test "a button shows just what the pet goes on to do" {
   tab = open_page()
   expect chips(tab, "#habit-bath") == "meal song"
