@@ -12,12 +12,15 @@ var considered: Activity? = none
 
 pub fn consider(offer: Activity?) { @considered = offer }
 
+// During a turn, the pet's real reasoning is shown instead.
+live imagined: Activity? = if pet.scene is :resting | :replaying(_) { @considered } else { none }
+
 // The tape from which the pet made its present choice, or else will make its next one.
 live tape_in_mind: Tape = match pet.scene {
-  :resting | :replaying(_) => if @considered is none {
+  :resting | :replaying(_) => if @imagined is none {
     pet.life.tape
   } else {
-    turn.play_out(pet.life.tape, @considered)[0].tape
+    turn.play_out(pet.life.tape, @imagined)[0].tape
   }
   :thinking(beat) | :acting(beat) => if beat.entry.cause == :itself {
     beat.before.tape
@@ -28,7 +31,7 @@ live tape_in_mind: Tape = match pet.scene {
 
 pub live best_run: Run? = recall.best_run(@tape_in_mind)
 
-live heading: Text = if pet.scene is :resting and @considered is some(offer) {
+live heading: Text = if @imagined is some(offer) {
   "After a {offer.name}, it would think:"
 } else {
   "What it's thinking:"
