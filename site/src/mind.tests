@@ -1,4 +1,4 @@
-import test_tabs { css, role, wait }
+import test_tabs { BrowserTab, css, role, wait }
 import ./reading { cells, chips, open_page, open_with }
 
 with test_tabs
@@ -38,6 +38,19 @@ test "in any scene, the heading says so just when a meal is imagined" {
   expect tab.is_visible(
     if is_imagined { "After a meal, it would think:" } else { "What it's thinking:" }
   )
+}
+
+// Four turns by keyboard, with the last still being acted out.
+fn play_a_day(tab: BrowserTab) {
+  for _ in 0..4 { tab.press_in("Feed", "enter") }
+}
+
+test "at night, the keyboard can still find out what an offer would bring to mind" {
+  tab = open_page()
+  play_a_day(tab)
+  wait(8s)
+  tab.press("tab")
+  expect tab.is_visible("Night 1") and tab.is_visible("After a game, it would think:")
 }
 
 test "a button shows just what the pet goes on to do" {
