@@ -1,5 +1,5 @@
 import test_tabs { BrowserTab, css, role, wait }
-import ./reading { cells, chips, open_page, open_with }
+import ./reading { cells, chips, moment, open_page, open_with }
 
 with test_tabs
 
@@ -51,6 +51,27 @@ test "at night, the keyboard can still find out what an offer would bring to min
   wait(8s)
   tab.press("tab")
   expect tab.is_visible("Night 1") and tab.is_visible("After a game, it would think:")
+}
+
+test "by day and by night, tabbing to each offer shows just what pointing at it does" {
+  set_time_limit(120s)
+  tab = open_page()
+  if each(false, true) {
+    play_a_day(tab)
+    tab.click("Skip")
+  }
+
+  pointed = Activity.all.map(activity => {
+    tab.hover(css(".offer.is-{activity.name}"))
+    tab.texts(css(".mind p"))
+  })
+
+  tab.hover(css("h1"))
+  tab.focus(moment(0))
+  for expected in reverse pointed {
+    tab.press("shift+tab")
+    expect tab.texts(css(".mind p")) == expected
+  }
 }
 
 test "a button shows just what the pet goes on to do" {
