@@ -1,5 +1,5 @@
 import test_tabs { BrowserTab, css, role, wait }
-import ./reading { cells, chips, moment, open_page, open_with }
+import ./reading { cells, chips, moment, open_page, open_with, saved_life }
 
 with test_tabs
 
@@ -51,6 +51,16 @@ test "at night, the keyboard can still find out what an offer would bring to min
   wait(8s)
   tab.press("tab")
   expect tab.is_visible("Night 1") and tab.is_visible("After a game, it would think:")
+}
+
+test "pressing an offer at night does nothing, and keeps what Undo has" {
+  tab = open_page()
+  play_a_day(tab)
+  tab.click("Wind back")
+  before = saved_life(tab)
+  tab.focus("Feed")
+  tab.press("enter")
+  expect saved_life(tab) == before and tab.is_enabled("Undo")
 }
 
 test "by day and by night, tabbing to each offer shows just what pointing at it does" {

@@ -12,9 +12,9 @@
   transition: translate 0.1s, box-shadow 0.1s, background-color 0.15s;
 }
 
-.offer:hover:enabled { background: color-mix(in srgb, var(--tint) 52%, var(--sheet)) }
-.offer:active:enabled { translate: 0 3px; box-shadow: none }
-.offer:disabled { opacity: 1; background: color-mix(in srgb, var(--tint) 14%, var(--sheet)); box-shadow: none }
+.offer:hover { background: color-mix(in srgb, var(--tint) 52%, var(--sheet)) }
+.offer[aria-disabled="false"]:active { translate: 0 3px; box-shadow: none }
+.offer[aria-disabled="true"] { opacity: 1; background: color-mix(in srgb, var(--tint) 14%, var(--sheet)); box-shadow: none }
 
 .verb { display: flex; align-items: center; gap: 5px; font-weight: 700; white-space: nowrap }
 .verb :global(svg) { width: 18px; height: 18px }

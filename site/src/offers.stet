@@ -21,19 +21,19 @@ view Offer(offer: Activity?) {
   live steps = turn.play_out(pet.life.tape, offer)
   live own_steps: List<Step> = if offer is none { @steps } else { @steps[1..] }
 
-  // The wrapper hears the pointer at night too, when the button is disabled.
+  // At night the button can't be pressed, but still takes the focus, to show the pet's reasoning.
   <div on.pointerenter={mind.consider(offer)} on.pointerleave={mind.consider(none)}>
     <button
       class="offer plain is-{@look.name}"
       class.hinted={coach.points_at_offer(@look)}
       aria-label={words.offer(@look)}
       aria-describedby="habit-{@look.name}"
-      disabled={pet.life.is_night()}
+      aria-disabled={pet.life.is_night()}
       on.focus={mind.consider(offer)}
       on.blur={mind.consider(none)}
       on.click={
         // The second half of a double click would use up three more moments of tape.
-        if event.click_count != 2 { pet.play(offer) }
+        if event.click_count != 2 and not pet.life.is_night() { pet.play(offer) }
       }
     >
       <span class="verb">
