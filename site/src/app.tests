@@ -119,6 +119,18 @@ test "a saved tape that has lost a moment is set aside, and not used" {
   expect tab.stored(:local, "cassette-pet.unread") == damaged
 }
 
+test "a saved diary that stops partway through a turn is set aside" {
+  tab = open_with("mgf")
+  saved = tab.stored(:local, "cassette-pet") else panic("nothing was saved")
+  damaged = saved.replace(`"diary":[]`, `"diary":[{"activity":"meal","cause":"owner"}]`)
+  expect damaged != saved
+  tab.store(:local, "cassette-pet", damaged)
+  tab.reload()
+  expect tab.is_visible("The saved tape couldn't be read, so this is a new pet.")
+  tab.click("Wind back")
+  expect tab.stored(:local, "cassette-pet.unread") == damaged
+}
+
 test "it fits a phone, even with a long name" {
   tab = open_page()
   tab.resize(360, 740)
