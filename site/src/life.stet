@@ -54,6 +54,13 @@ pub fn Life.with_tape(take tape: Tape) -> Life {
   Life { name: "Miso", tape, day: 1, diary: [], stickers: [] }
 }
 
+pub fn read_saved(text: Str) -> Life? {
+  // The red stripes are only true of whole turns.
+  claim if result is some(life) { life.is_between_turns() }
+
+  json.try_decode<Life>(text)
+}
+
 pub fn Life.is_night(self) -> Bool { @diary.size >= moments_per_day }
 
 // This is false of a life that's drawn partway through a turn, and those are never saved.

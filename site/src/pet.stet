@@ -4,7 +4,7 @@ import storage
 import extra/undo
 import widgets/toasts
 import ./activity { Activity }
-import ./life { Beat, Change, Edit, Life }
+import ./life { Beat, Change, Edit, Life, read_saved }
 import ./sound
 import ./tape { Position, Tape }
 import ./temperament { temperament_of }
@@ -15,7 +15,8 @@ const note_time = 350ms
 
 pub type Scene = resting | thinking(Beat) | acting(Beat) | replaying(Position)
 
-live saved = storage.slot("cassette-pet", Life(), on.outside_change: settle())
+live saved =
+  storage.slot("cassette-pet", Life(), from_text: read_saved, on.outside_change: settle())
 
 // The tape as it was before each edit. Undo takes back the owner's edits, and never the pet's life.
 var edits = undo.History<Tape>.new()
