@@ -56,15 +56,14 @@ The pet is saved in your browser. "How it works" lists the keys, and can start a
 - The one function that changes the saved pet, `pet.save`, is a single line that calls `Life.apply`.
   That line is only tested. The mute button may also write to storage, where it has its own key.
 - The claims in app.stet rely on Stet's experimental model of a page.
-- The stripes' proof needs a diary of whole turns. A new pet has one and every change keeps it so,
-  but a save that was edited by hand may not.
 - A browser has no lock on its storage, so if two tabs save within a few milliseconds, one change
   may be lost.
 
 ### Checked as the page runs
 
 - Undo is refused if the earlier tape lacks any of the moments.
-- A saved tape is set aside unless it has 36 moments, each with its own number.
+- A saved tape is set aside unless it has 36 moments, each with its own number, and a diary of whole
+  turns.
 
 ### Only tested
 

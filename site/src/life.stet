@@ -58,7 +58,8 @@ pub fn read_saved(text: Str) -> Life? {
   // The red stripes are only true of whole turns.
   claim if result is some(life) { life.is_between_turns() }
 
-  json.try_decode<Life>(text)
+  saved = try json.try_decode<Life>(text)
+  if saved.is_between_turns() { saved } else { none }
 }
 
 pub fn Life.is_night(self) -> Bool { @diary.size >= moments_per_day }

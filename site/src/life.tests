@@ -96,5 +96,5 @@ test "whatever its owner does, what's protected survives, and the life can be sa
     expect life.tape.moments.size == 36 and treasures.all(memory => life.tape.moments.has(memory))
   }
 
-  expect json.try_decode<Life>(json.encode(life)) == life
+  expect read_saved(json.encode(life)) == life
 }
