@@ -4,7 +4,8 @@ import ./activity { Activity }
 import ./habit { Habit }
 import ./recall
 import ./tape {
-  Gap, Position, Stretch, Tape, keeps_protected, is_due, length, records_many, records_one,
+  Gap, Memory, Position, Stretch, Tape, along, is_spliced, keeps_protected, is_due, length,
+  records_many, records_one,
 }
 import ./turn { moments_per_turn }
 
@@ -92,6 +93,11 @@ pub spec fn leads_to(start: Life, beats: [Beat], end: Life) -> Bool {
   }
 }
 
+// Whether the cassette's label still has its name, and every sticker that it had.
+spec fn keeps_label(before: Life, after: Life) -> Bool {
+  after.name == before.name and every habit in before.stickers { after.stickers.has(habit) }
+}
+
 // Lives a turn that starts with the owner's offer, or with the pet's own choice if there's none.
 pub fn Life.play(edit self, offer: Activity?) -> List<Beat> {
   // Nothing that happens in a day, even a storm, records over a protected moment.
@@ -121,6 +127,7 @@ pub fn Life.play(edit self, offer: Activity?) -> List<Beat> {
 
   claim records_many(old @tape, result.size, @tape)
   claim @diary.size == old @diary.size + result.size
+  claim keeps_label(old self, self)
 
   if @is_night() { return [] }
   var beats = @take_turn(offer, if offer is none { :itself } else { :owner })
@@ -143,6 +150,7 @@ fn Life.take_turn(edit self, opening: Activity?, cause: Cause) -> List<Beat> {
   claim leads_to(old self, result, self)
   claim records_many(old @tape, moments_per_turn, @tape)
   claim @day == old @day and @diary.size == old @diary.size + moments_per_turn
+  claim keeps_label(old self, self)
   claim result[0].entry == Entry { activity: opening else recall.decide(old @tape), cause }
   claim every i in 1..result.size {
     result[i].entry == Entry { activity: recall.decide(result[i].before.tape), cause: :itself }
@@ -172,7 +180,7 @@ fn ends_with_habit(diary: [Entry], habit: Habit) -> Bool {
 }
 
 pub fn Life.wake(edit self) {
-  claim identical(@tape, old @tape)
+  claim identical(@tape, old @tape) and keeps_label(old self, self)
   claim if (old self).is_night() {
     @day == old @day + 1 and @diary.is_empty()
   } else {
@@ -184,7 +192,21 @@ pub fn Life.wake(edit self) {
   @diary = []
 }
 
+// Whether the moments have had just this edit made to them.
+spec fn is_edited(before: Tape, change: Edit, after: Tape) -> Bool {
+  match change {
+    :wind(steps) => after.moments == before.moments and after.head == along(before.head, steps)
+    :set_protected(stretch, is_protected) => every i, was in before.moments {
+      after.moments[i]
+        == if stretch.first <= i <= stretch.last { Memory { ..was, is_protected } } else { was }
+    }
+    :splice(stretch, gap) => is_spliced(before, stretch, gap, after)
+  }
+}
+
 pub fn Life.edit_tape(edit self, change: Edit) {
+  claim is_edited(old @tape, change, @tape)
+
   // No edit loses a moment.
   claim every memory in (old @tape).moments { @tape.holds(memory) }
   claim identical(self, Life { ..old self, tape: @tape })
@@ -238,6 +260,14 @@ pub fn Life.apply(edit self, change: Change, seen: Tape) -> List<Beat>? {
   claim if change is not :play(_) and result is some(lived) {
     lived.is_empty() and every memory in (old @tape).moments { @tape.holds(memory) }
   }
+
+  // An edit is just the one that was asked for, and waking or naming leaves the tape alone.
+  claim if change is :edit_tape(made) and result is not none { is_edited(old @tape, made, @tape) }
+  claim if change is :wake | :rename(_) { identical(@tape, old @tape) }
+
+  // No sticker is ever lost, and only naming changes the name.
+  claim every habit in old @stickers { @stickers.has(habit) }
+  claim @name == if change is :rename(name) { name } else { old @name }
 
   if seen != @tape and change is not :rename(_) { return none }
   match change {

@@ -247,18 +247,22 @@ pub fn Stretch.moved_to(self, gap: Gap) -> Stretch {
   self
 }
 
+// Whether the stretch has arrived whole at the gap, and the rest have stayed in their order.
+pub spec fn is_spliced(before: Tape, stretch: Stretch, gap: Gap, after: Tape) -> Bool {
+  landed = stretch.moved_to(gap)
+  after.moments[landed.first..landed.last + 1] == before.moments[stretch.first..stretch.last + 1]
+    and without(after.moments, landed) == without(before.moments, stretch)
+}
+
 // Cuts out a stretch, closes the hole, and joins the stretch in at the gap.
 pub fn Tape.splice(edit self, stretch: Stretch, gap: Gap) {
   // Splicing only rearranges the moments. None is lost, copied, changed or unprotected.
   claim is_permutation(@moments, old @moments)
-
-  // The stretch arrives whole, and the rest stay in their order.
-  spec landed = stretch.moved_to(gap)
-  claim @moments[landed.first..landed.last + 1] == (old @moments)[stretch.first..stretch.last + 1]
-  claim without(@moments, landed) == without(old @moments, stretch)
+  claim is_spliced(old self, stretch, gap, self)
 
   // It lands between the two moments that were on either side of the chosen gap. A gap that touches
   // the stretch itself changes nothing.
+  spec landed = stretch.moved_to(gap)
   spec stays = stretch.first <= gap <= stretch.last + 1
   claim if stays { identical(self, old self) }
   claim if not stays and gap > 0 { @moments[landed.first - 1] == (old @moments)[gap - 1] }
