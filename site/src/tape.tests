@@ -101,3 +101,9 @@ test "a stretch can be spliced to either end of the tape" {
   tape.splice(stretch.moved_to(36), 0)
   expect letters_of(tape) == "mgd"
 }
+
+test "a saved moment with the lowest number there is has a join before it" {
+  var tape = tape_of("mgd")
+  tape.moments[1].number = Int.min_value()
+  expect tape.has_join_after(0)
+}
