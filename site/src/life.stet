@@ -9,6 +9,8 @@ import ./tape {
 }
 import ./turn { moments_per_turn }
 
+must only panic explicitly
+
 pub const turns_per_day = 4
 pub const moments_per_day = turns_per_day * moments_per_turn
 

@@ -3,6 +3,8 @@
 import ./activity { Activity }
 import ./tape { Position, Tape, along, length }
 
+must only panic explicitly
+
 // How many of its last moments the pet compares.
 pub const span = 4
 

@@ -2,6 +2,8 @@
 import json { Json }
 import ./activity { Activity }
 
+must only panic explicitly
+
 part proofs/tape
 
 pub const length = 36

@@ -3,6 +3,8 @@ import ./activity { Activity }
 import ./recall
 import ./tape { Position, Tape, keeps_protected, one_recording, records_many, records_one }
 
+must only panic explicitly
+
 pub const moments_per_turn = 3
 
 pub data Step {
