@@ -305,5 +305,5 @@ spec fn without(moments: [Memory], stretch: Stretch) -> [Memory] {
 
 // Whether this moment and the next on the tape were not lived one after the other.
 pub fn Tape.has_join_after(self, position: Position) -> Bool {
-  @moments[along(position, 1)].number - 1 != @moments[position].number
+  @moments[along(position, 1)].number.checked_sub(1) != @moments[position].number
 }
