@@ -84,11 +84,11 @@ test "an offer stops the tape from playing" {
   expect doing(tab) == "song" and tab.is_visible("Play the tape")
 }
 
-test "the sound stays muted after a reload" {
-  tab = open_page()
+test "the sound stays muted after a reload, and muting leaves the pet alone" {
+  tab = open_with("mgf")
   tab.click("Mute")
   tab.reload()
-  expect tab.attribute("Mute", "aria-pressed") == "true"
+  expect tab.attribute("Mute", "aria-pressed") == "true" and strip(tab) == "mgf"
 }
 
 test "starting a new pet asks first" {
