@@ -131,6 +131,18 @@ test "a saved diary that stops partway through a turn is set aside" {
   expect tab.stored(:local, "cassette-pet.unread") == damaged
 }
 
+test "with storage full, the page says so and plays on, and saves it all once there's room" {
+  tab = open_with("mgf")
+  tab.set_storage_full(true)
+  for target in [moment(1), "Protect", "Feed", "Skip"] { tab.click(target) }
+  expect tab.is_visible("Your changes couldn't be saved on this device.")
+  expect strip(tab) == "mGfmgf"
+  tab.set_storage_full(false)
+  tab.click("Wind back")
+  tab.reload()
+  expect strip(tab) == "mGfmgf"
+}
+
 test "it fits a phone, even with a long name" {
   tab = open_page()
   tab.resize(360, 740)
