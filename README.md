@@ -10,6 +10,20 @@ Change the tape, and you change the pet.
 
 It's written in Stet, whose pages are experimental. It has been tried only in Chromium.
 
+## Questions for the owner
+
+- **Should a turn be open to interruption?** It's saved all at once, and then acted out, for up to
+  15 seconds in a storm. So it's too late to protect a striped moment that the turn is about to
+  reach, and picking one says so. Saving a moment at a time would allow it, but a turn could then
+  differ from what its button showed.
+- **Should the pet outlast a browser crash?** A browser that's killed can lose the last minute of
+  play. Stet's `:unsent` storage would keep it, but every saved pet would have to be moved there,
+  and an older version of the page wouldn't see it.
+- **Should a match stop at four moments?** The brief says "its last few moments", and also "the
+  longest matching run". As built, runs of four and of five tie, so the later one wins.
+- **Should a stretch be able to cross the ends of the unrolled tape?** The tape is a loop, but
+  picking the last moment and the first selects all 36. Such a stretch is protected in two halves.
+
 ## How to play
 
 - **Play.** Offer a meal, a game, a bath or a fright, and the pet does two more things by itself.
@@ -30,31 +44,35 @@ The pet is saved in your browser. "How it works" lists the keys, and can start a
 - **The tape always holds 36 moments.** (`Tape`)
 - **Splicing only rearranges them.** The stretch arrives whole, between the two moments on either
   side of the chosen gap, and the rest keep their order. Winding changes no moment. (`Tape.splice`,
-  `Tape.wind`)
-- **The pet follows the longest matching run, and the latest recorded if there's a tie.** It does
-  what's next on the tape after that run. A turn opens with the owner's offer, if there is one, and
-  a storm with a fright. The pet decides every other moment by this rule. (recall.stet, `Life.play`)
+  `Tape.wind`, `Life.apply`)
+- **The pet follows the longest matching run, and the latest recorded if there's a tie.** It compares
+  up to four moments, and does what's next on the tape after that run. A turn opens with the owner's
+  offer, if there is one, and a storm with a fright. The pet decides every other moment by this
+  rule. (recall.stet, `Life.play`)
 - **A protected moment is never recorded over,** by a turn or by a storm. Each new moment replaces
   the first unprotected one that the head comes to, and the head stops just past it. A turn does
   nothing else to the tape. (`Tape.record`, `play_out`, `Life.play`)
 - **No handler loses a protected moment.** The page only changes the saved pet through one function,
   or replaces it after a yes in a dialog. Only a turn loses any moment, and a moment stays protected
   until it's unprotected or an edit is undone. (app.stet, `Life.apply`)
-- **A tab that has missed a change to the tape can't play on it or edit it.** (`Life.apply`)
-- **The selection is the moments that were picked,** wherever they now are. If they've been parted
-  or recorded over, nothing is selected. (`Tape.stretch_of`)
+- **No change loses a sticker,** short of starting a new pet. (`Life.apply`)
+- **A tab that has missed a change to the tape can't play on it or edit it** until it has caught up.
+  (`Life.apply`)
+- **Picked moments are found wherever they now are, and no others are taken for them.** If they've
+  been parted or recorded over, none are found. (`Tape.stretch_of`)
 - **Between turns, the red stripes mark just the moments that the rest of the day records over,** or
   at night the next day, unless the tape is edited first. That's so whatever is offered, with or
   without a storm, and however little tape is free. (`Life.at_risk`, stripes.stet)
 
 ### Where the proofs stop
 
-- They're about calls that return, so they don't rule out a panic. The 36, and the four moments that
-  the pet compares, are constants that only the tests pin down.
-- They end at values. That a gesture picks the right gap, that a button sends the right offer or
-  edit, and that the stripes are drawn on the right cells, are only tested.
-- The one function that changes the saved pet, `pet.save`, is a single line that calls `Life.apply`.
-  That line is only tested. The mute button may also write to storage, where it has its own key.
+- They rule out a panic in the four files of rules, but not in the rest of the page. The exception
+  is a save that's edited by hand to have the highest possible day or moment number.
+- The 36, and the four moments that the pet compares, are constants that only the tests pin down.
+- They end at values. That a gesture picks the right moments and gap, that a button sends the right
+  offer or edit, and that the stripes are drawn on the right cells, are only tested.
+- The one function that changes the saved pet, `pet.save`, hands `Life.apply` the change and the tape
+  that this tab knows of. That's only tested, and so is that the mute button keeps to its own key.
 - The claims in app.stet rely on Stet's experimental model of a page.
 - A browser has no lock on its storage, so if two tabs save within a few milliseconds, one change
   may be lost.
@@ -68,10 +86,10 @@ The pet is saved in your browser. "How it works" lists the keys, and can start a
 ### Only tested
 
 Everything else: what the page draws and says, the stripes while a turn is acted out, dragging by
-mouse and by finger, which edit Undo takes back, saving, two tabs, stickers, hints and hats. One test
-plays two days of random edits and turns on the page, and compares the tape and the stripes with a
-plain model (model.tests) after each. Another clicks about at random, and watches for lost moments.
-No test listens to the sound.
+mouse and by finger, which edit Undo takes back, saving, hearing another tab, earning stickers, hints
+and hats. One test plays two days of random edits and turns on the page, and compares the tape and
+the stripes with a plain model (model.tests) after each. Another clicks about at random, and watches
+for lost moments. No test listens to the sound.
 
 ## Where the brief was silent
 
@@ -85,8 +103,9 @@ No test listens to the sound.
 - A protected stretch can be spliced, or spliced into, and its moments stay protected. If the whole
   tape is protected, nothing is recorded.
 - Undo takes back edits since the last turn, and never a turn or another tab's work.
-- A turn is saved all at once, and then acted out. So it's too late to protect a striped moment that
-  the present turn is about to reach, and picking one says so.
+- A double click or a held key counts once on Protect and Splice.
+- If some tape is protected, and twenty more hints wouldn't teach the habit, the hint is to
+  unprotect some.
 
 ## The code
 
