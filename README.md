@@ -12,17 +12,12 @@ It's written in Stet, whose pages are experimental. It has been tried only in Ch
 
 ## Questions for the owner
 
-- **Should a turn be open to interruption?** It's saved all at once, and then acted out, for up to
-  15 seconds in a storm. So it's too late to protect a striped moment that the turn is about to
-  reach, and picking one says so. Saving a moment at a time would allow it, but a turn could then
-  differ from what its button showed.
-- **Should the pet outlast a browser crash?** A browser that's killed can lose the last minute of
-  play. Stet's `:unsent` storage would keep it, but every saved pet would have to be moved there,
-  and an older version of the page wouldn't see it.
-- **Should a match stop at four moments?** The brief says "its last few moments", and also "the
-  longest matching run". As built, runs of four and of five tie, so the later one wins.
-- **Should a stretch be able to cross the ends of the unrolled tape?** The tape is a loop, but
-  picking the last moment and the first selects all 36. Such a stretch is protected in two halves.
+- **Is a trick forgotten if a turn loses it and the thunder brings it back?** The ticket says "after
+  that turn, or after the thunder", so as built it is. The button warns, since the count goes to 0,
+  and the page then says that the thunder brought it back.
+- **Should "its next ribbon" skip those that the trick has won?** As built it goes by the count
+  alone, so a trick that has silver and a count of 0 is four turns from bronze. Winning that is
+  celebrated, and the list keeps the silver.
 
 ## How to play
 
@@ -34,8 +29,39 @@ It's written in Stet, whose pages are experimental. It has been tried only in Ch
 - **Protect** a stretch, and recording passes it by.
 - **Collect** twelve stickers for odd habits, such as dancing before a bath. Each has hints. If one
   activity takes over the tape, the pet gets a hat to match. The tape also plays as a tune.
+- **Teach tricks** of your own, and win ribbons for keeping them.
 
 The pet is saved in your browser. "How it works" lists the keys, and can start a new pet.
+
+## Tricks
+
+- **The card** holds up to three, which can be added or dropped at any time. A trick is a cue, which
+  is one of the eight activities that can be offered, and an answer of one or two of them. A fourth
+  trick is refused, and so is a second with the same cue.
+- **The pet knows a trick** when the forecast on its cue's button begins with the answer. The card
+  shows whether it does, and which run of tape the cue would follow. An unknown trick has hints, or
+  says that none would get there.
+- **The count** is how many turns it has been remembered without a reminder, and starts at 0. Edits
+  and Undo never change it. After every turn, thunder's included, the first of these that fits applies:
+  1. If you offered its cue, it goes to 0. Thunder's fright isn't an offer, and neither is Leave be.
+  2. Unless the pet knew it both before and after the turn, it goes to 0.
+  3. If fewer than twelve moments are unprotected, it stays, and the card says why.
+  4. Otherwise it goes up by one.
+- **Ribbons.** Offering the cue of a known trick wins one, by the count before that turn: bronze from
+  4, silver from 12 and gold from 28. Each trick's best is listed, even after the trick is dropped,
+  and the best of all is drawn on the cassette.
+- **Warnings.** A press makes the pet forget a trick if it knows it beforehand, and doesn't after that
+  turn, or after the thunder that the press sets off. Each offer shows which tricks it would make the
+  pet forget, and at night that's for tomorrow's first turn. The page says when one is forgotten.
+
+Tricks, counts and ribbons are saved with the pet, and other tabs follow them. A new pet has none,
+and nor has one that was saved before there were tricks.
+
+These must always hold:
+
+- A press makes the pet forget exactly the tricks that its button warned of.
+- No ribbon is ever lost or lowered, short of starting a new pet.
+- Tricks never change what the pet does, or what's on its tape.
 
 ## The rules
 
@@ -90,6 +116,15 @@ mouse and by finger, which edit Undo takes back, saving, hearing another tab, ea
 and hats. One test plays two days of random edits and turns on the page, and compares the tape and
 the stripes with a plain model (model.tests) after each. Another clicks about at random, and watches
 for lost moments. No test listens to the sound.
+
+## Decided by the owner
+
+- **A turn isn't interrupted.** It's saved all at once, and then acted out. So it's too late to
+  protect a striped moment that the turn is about to reach, and picking one says so.
+- **A crash may lose the last minute** of play, if the browser is killed.
+- **A match stops at four moments.** Runs of four and of five tie, so the later one wins.
+- **A stretch doesn't cross the ends** of the unrolled tape. Picking the last moment and the first
+  selects all 36, so such a stretch is protected in two halves.
 
 ## Where the brief was silent
 
