@@ -63,7 +63,10 @@
 .head::before { content: ""; position: absolute; top: 0; left: -1px; width: 3px; height: 77px; background: var(--record) }
 
 .padlock { width: 16px; height: 16px; padding: 2px; border-radius: 50%; color: #2b2029; background: #ffe08a; stroke-width: 3 }
-.cell .padlock { position: absolute; top: -9px; left: calc(50% - 8px); pointer-events: none }
+
+/* A padlock is drawn over a focused or hinted moment, and ducks under the head's flag. */
+.cell .padlock { position: absolute; z-index: 3; top: -9px; left: calc(50% - 8px); pointer-events: none }
+.cell:has(.head) .padlock { top: -2px }
 
 .join { width: 6px; border: 1px solid var(--ink); background: white; transform: skewX(-7deg) }
 .cell .join { position: absolute; z-index: 1; inset: 0 -3px 0 auto; pointer-events: none }

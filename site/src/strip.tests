@@ -164,3 +164,10 @@ test "the tape doesn't move under a finger that lifts a moment, at any width" {
   wait(1s)
   expect chips(tab, ".carried") == "song" and tab.bounding_box(moment(0)).y == top
 }
+
+test "the head's flag doesn't cover a padlock" {
+  tab = open_with("mgf")
+  tab.click(moment(3))
+  tab.click("Protect")
+  expect not tab.bounding_box(css(".cell .padlock")).overlaps(tab.bounding_box(css(".cell .head")))
+}
