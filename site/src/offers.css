@@ -14,7 +14,12 @@
 
 .offer:hover { background: color-mix(in srgb, var(--tint) 52%, var(--sheet)) }
 .offer[aria-disabled="false"]:active { translate: 0 3px; box-shadow: none }
-.offer[aria-disabled="true"] { opacity: 1; background: color-mix(in srgb, var(--tint) 14%, var(--sheet)); box-shadow: none }
+
+/* At night an offer is an empty outline, whose forecast can still be read. */
+.offer[aria-disabled="true"] { opacity: 1; color: var(--muted-foreground); background: none; box-shadow: none; cursor: not-allowed }
+.offer[aria-disabled="true"]:not(.hinted, :focus-visible) { outline: 1.5px dashed color-mix(in srgb, var(--foreground) 22%, transparent); outline-offset: -1.5px }
+.offer[aria-disabled="true"] .verb { font-weight: 400 }
+.offer[aria-disabled="true"] .habit { filter: saturate(0.35) brightness(0.75) }
 
 .verb { display: flex; align-items: center; gap: 5px; font-weight: 700; white-space: nowrap }
 .verb :global(svg) { width: 18px; height: 18px }
