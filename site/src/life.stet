@@ -1,12 +1,14 @@
 // The pet's days. A Life is everything that's saved between visits.
 import json { Json }
 import ./activity { Activity }
+import ./card { Card }
 import ./habit { Habit }
 import ./recall
 import ./tape {
   Gap, Memory, Position, Stretch, Tape, along, is_spliced, keeps_protected, is_due, length,
   records_many, records_one,
 }
+import ./trick { Trick }
 import ./turn { moments_per_turn }
 
 must only panic explicitly
@@ -33,6 +35,7 @@ pub type Life {
   pub readonly day: Int,
   pub readonly diary: List<Entry>,
   pub readonly stickers: List<Habit>,
+  pub readonly card: Card = Card(),
 }
 
 pub Life is Json
@@ -43,7 +46,14 @@ pub data Beat { entry: Entry, is_odd: Bool, place: Position?, before: Life, afte
 pub type Edit = wind(Int) | set_protected(Stretch, Bool) | splice(Stretch, Gap)
 
 // Everything that the page can do to a life.
-pub type Change = play(Activity?) | wake | rename(Text) | edit_tape(Edit) | undo(Tape)
+pub type Change =
+  | play(Activity?)
+  | wake
+  | rename(Text)
+  | edit_tape(Edit)
+  | undo(Tape)
+  | add_trick(Trick)
+  | drop_trick(Trick)
 
 pub fn Life.new() -> Life {
   claim result.is_between_turns()
@@ -182,7 +192,7 @@ fn ends_with_habit(diary: [Entry], habit: Habit) -> Bool {
 }
 
 pub fn Life.wake(edit self) {
-  claim identical(@tape, old @tape) and keeps_label(old self, self)
+  claim identical(@tape, old @tape) and keeps_label(old self, self) and @card == old @card
   claim if (old self).is_night() {
     @day == old @day + 1 and @diary.is_empty()
   } else {
@@ -247,7 +257,8 @@ pub spec fn spares_protected(before: Tape, change: Change, after: Tape) -> Bool 
 pub fn Life.apply(edit self, change: Change, seen: Tape) -> List<Beat>? {
   // Nothing is done to a tape that the owner hasn't seen.
   claim seen == old @tape or identical(@tape, old @tape)
-  claim (result is none) == (seen != old @tape and change is not :rename(_))
+  spec needs_tape = change is :play(_) | :wake | :edit_tape(_) | :undo(_)
+  claim (result is none) == (seen != old @tape and needs_tape)
   claim if result is none { identical(self, old self) }
 
   claim spares_protected(old @tape, change, @tape)
@@ -271,13 +282,22 @@ pub fn Life.apply(edit self, change: Change, seen: Tape) -> List<Beat>? {
   claim every habit in old @stickers { @stickers.has(habit) }
   claim @name == if change is :rename(name) { name } else { old @name }
 
-  if seen != @tape and change is not :rename(_) { return none }
+  // Adding or dropping a trick changes nothing but the card, and only that or a turn changes it.
+  claim if change is :add_trick(_) | :drop_trick(_) {
+    identical(self, Life { ..old self, card: @card })
+  }
+
+  claim if change is :wake | :rename(_) | :edit_tape(_) | :undo(_) { @card == old @card }
+
+  if seen != @tape and change is not (:rename(_) | :add_trick(_) | :drop_trick(_)) { return none }
   match change {
     :play(offer) => return @play(offer)
     :wake => @wake()
     :rename(name) => @name = name
     :edit_tape(made) => @edit_tape(made)
     :undo(earlier) => @undo(earlier)
+    :add_trick(trick) => @card.add(trick)
+    :drop_trick(trick) => @card.drop(trick)
   }
 
   []

@@ -1,6 +1,7 @@
 // Lets a test write a tape as letters, with one for each moment.
 import ./activity { Activity }
 import ./tape { Tape }
+import ./trick { Trick }
 
 table letter(activity: Activity) -> Char {
   :meal     => 'm'
@@ -17,12 +18,19 @@ table letter(activity: Activity) -> Char {
 // Records the letters on a blank tape, from its start.
 pub fn tape_of(letters: Str) -> Tape {
   var recorded = Tape.blank()
-  for wanted in letters.chars {
-    activity = Activity.all.first_where(it => letter(it) == wanted) else panic("no such letter")
-    recorded.record(activity)
-  }
-
+  for wanted in letters.chars { recorded.record(activity_of(wanted)) }
   recorded
+}
+
+fn activity_of(wanted: Char) -> Activity {
+  Activity.all.first_where(it => letter(it) == wanted) else panic("no such letter")
+}
+
+// The first letter is the cue, and the rest are the answer.
+pub fn trick_of(letters: Str) -> Trick {
+  var deeds = List<trick.Deed>()
+  for wanted in letters.chars { deeds.push(activity_of(wanted)) }
+  Trick { cue: deeds[0], answer: deeds[1..] }
 }
 
 pub fn spell(activities: [Activity]) -> Text {
