@@ -14,6 +14,7 @@ import ./pet
 import ./room
 import ./sound
 import ./tools { Workbench }
+import ./tricks { Tricks }
 
 // No handler can lose a protected moment. The saved pet is only changed by `pet.save`, which
 // calls `Life.apply`, and is only replaced once its owner has agreed. Muting has its own slot.
@@ -39,6 +40,7 @@ view Page() {
         <Offers/>
       </section>
       <Workbench/>
+      <Tricks/>
       <Album/>
     </main>
     if @is_guide_open { <Guide on.close={@is_guide_open = false}/> }

@@ -8,6 +8,7 @@ import ./life { Beat, Change, Edit, Life, read_saved }
 import ./sound
 import ./tape { Position, Tape }
 import ./temperament { temperament_of }
+import ./trick { Trick }
 
 const thinking_time = 1s
 const acting_time = 1.8s
@@ -108,6 +109,16 @@ pub fn start_over() {
 }
 
 pub fn rename(new_name: Text) { save(:rename(new_name)) }
+
+// Returns false if the card refuses it.
+pub fn add_trick(trick: Trick) -> Bool {
+  @saved.read_again()
+  if @life.card.refusal(trick) is not none { return false }
+  save(:add_trick(trick))
+  true
+}
+
+pub fn drop_trick(trick: Trick) { save(:drop_trick(trick)) }
 
 // Stops acting and forgets the edits, since they're about a tape that has now moved on.
 fn settle() {

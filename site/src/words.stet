@@ -2,6 +2,7 @@
 import icons { Icon }
 import ./activity { Activity }
 import ./tape { Memory }
+import ./trick { Trick }
 
 // The label of the button with which the owner offers it.
 pub table offer(activity: Activity) -> Str {
@@ -45,6 +46,10 @@ pub table character(activity: Activity) -> Str {
 // Blank tape was never recorded, so it has no number worth showing.
 pub fn label(memory: Memory) -> Text {
   if memory.number > 0 { "{memory.activity.name} #{memory.number}" } else { "blank tape" }
+}
+
+pub fn title(trick: Trick) -> Text {
+  "{trick.cue.name} → {trick.answer.map(activity => activity.name).join(", ")}"
 }
 
 table picture(activity: Activity) -> icons.Drawing {

@@ -1,0 +1,105 @@
+// The card on which the owner chooses tricks, and sees how they're coming along.
+import icons { Icon }
+import ./activity { Activity }
+import ./card { Line, Refusal }
+import ./pet
+import ./trick { Deed, Trick, knows }
+import ./words { Chip }
+
+// Like the forecasts on the buttons, this is drawn from the saved pet, even while a turn is acted.
+pub view Tricks() {
+  live lines = pet.life.card.lines
+
+  <section class="panel tricks" aria-label="Tricks">
+    <div class="top">
+      <h2>"Tricks"</h2>
+      <p>
+        <strong>"{@lines.size} of {card.capacity} tricks."</strong>
+        " Choose a cue, and what {pet.name} should do when you offer it."
+      </p>
+    </div>
+    <ul class="lines" tabindex="-1" aria-label="Tricks on the card">
+      for line in @lines key line.trick.cue { <Lesson line={line}/> }
+    </ul>
+    <NewTrick/>
+  </section>
+}
+
+view Lesson(line: Line) {
+  live title = words.title(line.trick)
+  live is_known = knows(pet.life.tape, line.trick)
+
+  <li id="trick-{line.trick.cue.name}" class.known={@is_known}>
+    <div class="heading">
+      <Steps trick={line.trick}/>
+      <h3>{@title}</h3>
+      <span class="badge" class.success={@is_known}>
+        if @is_known { "Known" } else { "Unknown" }
+      </span>
+    </div>
+    <div class="buttons">
+      <button
+        class="ghost small end"
+        aria-label="Drop {@title}"
+        on.click={pet.drop_trick(line.trick)}
+      >
+        <Icon name={icons.x}/>"Drop"
+      </button>
+    </div>
+  </li>
+}
+
+view Steps(trick: Trick) {
+  <span class="steps" aria-hidden="true">
+    <Chip activity={trick.cue}/>
+    <Icon name={icons.chevron_right}/>
+    for i, activity in trick.answer key i { <Chip activity={activity}/> }
+  </span>
+}
+
+fn reason(refusal: Refusal, cue: Activity) -> Text {
+  match refusal {
+    :cue_taken => "There's already a trick whose cue is {cue.name}. Drop that one first."
+    :full => "The card holds only {card.capacity} tricks. Drop one first."
+  }
+}
+
+view NewTrick() {
+  var cue = Activity.dance
+  var first = Activity.bath
+  var second: Activity? = none
+  var refused: Trick? = none
+
+  fn add() {
+    trick = Trick {
+      cue: @cue,
+      answer: if @second is some(last) { [@first, last] } else { [@first] },
+    }
+
+    @refused = if pet.add_trick(trick) { none } else { trick }
+  }
+
+  <div class="new-trick" role="group" aria-label="A new trick" on.change={@refused = none}>
+    <label>"Cue" <select value={edit @cue}><Deeds/></select></label>
+    <label>"Answer" <select value={edit @first}><Deeds/></select></label>
+    <label>
+      "And then"
+      <select value={edit @second}><option value="">"anything"</option><Deeds/></select>
+    </label>
+    // The second half of a double click would be refused, for having the same cue.
+    <button on.click={if event.click_count <= 1 { add() }}>
+      <Icon name={icons.plus}/>"Add trick"
+    </button>
+    <p class="refusal danger" role="alert">
+      if @refused is some(trick) and pet.life.card.refusal(trick) is some(refusal) {
+        {reason(refusal, trick.cue)}
+      }
+    </p>
+  </div>
+}
+
+view Deeds() {
+  for activity in Activity.all if activity != :daydream {
+    <option value={activity.name}>{activity.name}</option>
+  }
+}

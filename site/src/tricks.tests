@@ -1,0 +1,82 @@
+import json
+import test_tabs { css, open_tab, wait }
+import ./reading { open_page, open_phone_with, saved_life, strip }
+import ./spelling { trick_of }
+import ./teaching { add, open_taught, splice, states, titles }
+
+with test_tabs
+
+test "a trick is known after the splice, and unknown again after Undo" {
+  tab = open_page()
+  add(tab, "db")
+  expect titles(tab) == ["dance → bath"] and states(tab) == ["Unknown"]
+  splice(tab, 15, 18)
+  expect states(tab) == ["Known"]
+  tab.click("Undo")
+  expect states(tab) == ["Unknown"]
+  add(tab, "ds")
+  expect tab.is_visible("There's already a trick whose cue is dance. Drop that one first.")
+  expect titles(tab) == ["dance → bath"]
+}
+
+test "a fourth trick is refused until one is dropped, and Undo leaves the card alone" {
+  tab = open_taught()
+  for letters in ["mcn", "fc", "sg"] { add(tab, letters) }
+  expect titles(tab) == ["dance → bath", "meal → cuddle, nap", "fright → cuddle"]
+  expect states(tab) == ["Known", "Known", "Known"]
+  expect tab.texts(css(".refusal")) == ["The card holds only 3 tricks. Drop one first."]
+  tab.click("Drop meal → cuddle, nap")
+  expect not tab.has_text(css(".tricks"), "Drop one first.")
+  tab.click("Add trick")
+  tab.click("Undo")
+  tab.reload()
+  expect titles(tab) == ["dance → bath", "fright → cuddle", "song → game"]
+  expect strip(tab) == "mgbcnsdgmcfcsngbmsdcgmcn"
+}
+
+test "a double click adds or drops one trick" {
+  tab = open_page()
+  tab.double_click("Add trick")
+  expect titles(tab) == ["dance → bath"] and not tab.has_text(css(".tricks"), "already")
+  add(tab, "fc")
+  tab.double_click("Drop dance → bath")
+  expect titles(tab) == ["fright → cuddle"]
+}
+
+test "tricks can be added and dropped while a turn is acted out, and at night" {
+  tab = open_page()
+  for _ in 0..4 { tab.click("Feed") }
+  add(tab, "db")
+  expect titles(tab) == ["dance → bath"] and tab.is_visible("Skip")
+  wait(10s)
+  add(tab, "fc")
+  tab.click("Drop dance → bath")
+  expect titles(tab) == ["fright → cuddle"] and tab.is_visible("Night 1")
+}
+
+test "two tabs share a card, and a new pet has an empty one" {
+  first = open_page()
+  second = open_page()
+  add(first, "db")
+  add(second, "fc")
+  expect titles(first) == ["dance → bath", "fright → cuddle"] and titles(second) == titles(first)
+  for target in ["How it works", "Start a new pet", "Say goodbye"] { first.click(target) }
+  expect titles(first).is_empty() and second.is_visible("0 of 3 tricks.")
+}
+
+test "a cue that another tab has taken unheard is refused" {
+  tab = open_page()
+  var elsewhere = saved_life(tab)
+  _ = elsewhere.apply(:add_trick(trick_of("ds")), saved_life(tab).tape)
+  tab.store(:local, "cassette-pet", json.encode(elsewhere), is_heard: false)
+  add(tab, "db")
+  expect titles(tab) == ["dance → song"] and tab.has_text(css(".refusal"), "cue is dance")
+}
+
+test "on a phone, the card fits and comes before the stickers" {
+  tab = open_phone_with("mcn")
+  tab.resize(360, 740)
+  for letters in ["ccc", "fdc", "mcn"] { add(tab, letters) }
+  expect tab.bounding_box(css(".tricks")).y < tab.bounding_box(css(".album")).y
+  expect not tab.overflows_horizontally(css("html"))
+}
