@@ -1,5 +1,6 @@
 import ./life { Life, read_saved }
-import ./spelling { trick_of }
+import ./spelling { tape_of, trick_of }
+import ./teaching { counts_of, offer, protect, taught, with_tricks }
 
 fn card_of(tricks: [Str]) -> Card {
   var made = Card()
@@ -49,4 +50,58 @@ test "a card is saved with the pet, and one that breaks the rules isn't read" {
     (`"count":0`, `"count":-1`),
   )
   expect text.contains(sound) and read_saved(text.replace(sound, damaged)) is none
+}
+
+test "a count goes up with each turn, until the cue is offered" {
+  var life = taught()
+  offer(edit life, "mmmm")
+  expect counts_of(life) == [4]
+  offer(edit life, "d")
+  expect counts_of(life) == [0] and knows(life.tape, trick_of("db"))
+}
+
+test "thunder is a turn of its own, and its fright isn't an offer" {
+  var life = with_tricks(Life(), ["fc"])
+  offer(edit life, "mmmmmm")
+  expect counts_of(life) == [6]
+  (last, count) = each(("m", 8), ("s", 0))
+  offer(edit life, last)
+  expect counts_of(life) == [count]
+}
+
+test "Leave be isn't an offer, even if the pet begins with the cue" {
+  var life = with_tricks(Life(), ["sd"])
+  offer(edit life, ".")
+  expect life.diary[0].activity == :song and counts_of(life) == [1]
+}
+
+test "a trick that's learned in a turn isn't counted until the next" {
+  var life = with_tricks(Life.with_tape(tape_of("mgcd")), ["db"])
+  offer(edit life, "b")
+  expect knows(life.tape, trick_of("db")) and counts_of(life) == [0]
+  offer(edit life, "m")
+  expect counts_of(life) == [1]
+}
+
+test "recording over a trick ends its count, unless it's protected" {
+  var life = taught()
+  offer(edit life, "mmmmmmmm")
+  expect counts_of(life) == [9]
+  is_protected = each(false, true)
+  if is_protected { protect(edit life, 17, 18) }
+  offer(edit life, "m")
+  expect counts_of(life) == [if is_protected { 10 } else { 0 }]
+  expect life.tape.moments.any(it => it.number == 19) == is_protected
+}
+
+test "with eleven moments free a count stays, but the cue still ends it" {
+  var life = taught()
+  protect(edit life, 0, 23)
+  offer(edit life, "m")
+  expect counts_of(life) == [1]
+  protect(edit life, 24, 24)
+  offer(edit life, "m")
+  expect counts_of(life) == [1]
+  offer(edit life, "d")
+  expect counts_of(life) == [0]
 }

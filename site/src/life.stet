@@ -1,7 +1,7 @@
 // The pet's days. A Life is everything that's saved between visits.
 import json { Json }
 import ./activity { Activity }
-import ./card { Card }
+import ./card { Card, is_counted }
 import ./habit { Habit }
 import ./recall
 import ./tape {
@@ -141,6 +141,12 @@ pub fn Life.play(edit self, offer: Activity?) -> List<Beat> {
   claim @diary.size == old @diary.size + result.size
   claim keeps_label(old self, self)
 
+  // The tricks are counted after the turn, and again after a storm, whose fright isn't an offer.
+  claim if result.get(2)?.after is some(turned) {
+    is_counted(old @card, old @tape, offer, turned.tape, turned.card)
+      and (result.size == 3 or is_counted(turned.card, turned.tape, none, @tape, @card))
+  }
+
   if @is_night() { return [] }
   var beats = @take_turn(offer, if offer is none { :itself } else { :owner })
   if is_stormy(@day) and @diary.size == thunder_moment {
@@ -168,8 +174,16 @@ fn Life.take_turn(edit self, opening: Activity?, cause: Cause) -> List<Beat> {
     result[i].entry == Entry { activity: recall.decide(result[i].before.tape), cause: :itself }
   }
 
+  claim is_counted(old @card, old @tape, if cause == :owner { opening } else { none }, @tape, @card)
+
   var beats = List<Beat>()
   steps = turn.play_out(@tape, opening)
+  var scored = copy @card
+  scored.score(
+    @tape,
+    if cause == :owner { opening } else { none },
+    steps[moments_per_turn - 1].tape,
+  )
   for i, step in steps {
     before = copy self
     entry = Entry { activity: step.activity, cause: if i == 0 { cause } else { :itself } }
@@ -178,6 +192,7 @@ fn Life.take_turn(edit self, opening: Activity?, cause: Cause) -> List<Beat> {
     @stickers += Habit.all.filter(
       habit => not @stickers.has(habit) and ends_with_habit(@diary, habit)
     )
+    if i == moments_per_turn - 1 { @card = scored }
     beats.push(Beat { entry, is_odd: step.is_odd, place: step.place, before, after: self })
   }
 

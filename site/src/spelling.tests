@@ -22,7 +22,7 @@ pub fn tape_of(letters: Str) -> Tape {
   recorded
 }
 
-fn activity_of(wanted: Char) -> Activity {
+pub fn activity_of(wanted: Char) -> Activity {
   Activity.all.first_where(it => letter(it) == wanted) else panic("no such letter")
 }
 

@@ -1,7 +1,9 @@
-// Helps page tests to work the card of tricks, and to read it back.
+// Helps tests to teach tricks, on a life or on the page, and to read the card back.
 import test_tabs { BrowserTab, css, wait }
+import ./life { Life }
 import ./reading { moment, open_page }
 import ./spelling { trick_of }
+import ./tape { Stretch }
 
 pub fn add(tab: BrowserTab, letters: Str) {
   wanted = trick_of(letters)
@@ -27,3 +29,50 @@ pub fn open_taught() -> BrowserTab {
 pub fn titles(tab: BrowserTab) -> List<Text> { tab.texts(css(".lines h3")) }
 
 pub fn states(tab: BrowserTab) -> List<Text> { tab.texts(css(".lines .badge")) }
+
+pub fn counts(tab: BrowserTab) -> List<Text> { tab.texts(css(".count strong")) }
+
+// Presses each offer, and skips the acting. It wakes the pet first, if it's night.
+pub fn press(tab: BrowserTab, offers: [Str]) {
+  for offer in offers {
+    if tab.is_visible("Wake up") {
+      wait(1s)  // "Wake up" is where "Skip" was, and would ignore a double press.
+      tab.click("Wake up")
+    }
+
+    tab.click(offer)
+    tab.click("Skip")
+  }
+}
+
+pub fn change(edit life: Life, made: life.Change) {
+  seen = copy life.tape
+  _ = life.apply(made, seen)
+}
+
+pub fn with_tricks(take life: Life, tricks: [Str]) -> Life {
+  var taught = life
+  for letters in tricks { change(edit taught, :add_trick(trick_of(letters))) }
+  taught
+}
+
+// The same pet as `open_taught` has.
+pub fn taught() -> Life {
+  var made = with_tricks(Life(), ["db"])
+  made.edit_tape(:splice(Stretch { first: 15, last: 15 }, 19))
+  made
+}
+
+pub fn protect(edit life: Life, first: Int, last: Int) {
+  life.edit_tape(:set_protected(Stretch { first, last }, true))
+}
+
+// Makes the offers that these letters spell, with a dot for Leave be, waking the pet as needed.
+pub fn offer(edit life: Life, letters: Str) {
+  for letter in letters.chars {
+    life.wake()
+    _ = life.play(if letter == '.' { none } else { spelling.activity_of(letter) })
+  }
+}
+
+pub fn counts_of(life: Life) -> List<Int> { life.card.lines.map(line => line.count) }

@@ -21,6 +21,11 @@ pub view Tricks() {
     <ul class="lines" tabindex="-1" aria-label="Tricks on the card">
       for line in @lines key line.trick.cue { <Lesson line={line}/> }
     </ul>
+    if not @lines.is_empty() and card.is_paused(pet.life.tape) {
+      <p class="alert warning paused">
+        "The counts can't go up while fewer than {card.least_free} moments are unprotected. Unprotect some tape."
+      </p>
+    }
     <NewTrick/>
   </section>
 }
@@ -37,6 +42,11 @@ view Lesson(line: Line) {
         if @is_known { "Known" } else { "Unknown" }
       </span>
     </div>
+    <p class="count">
+      "Remembered for "
+      <strong>{line.count.with_noun("turn", "turns")}</strong>
+      " without a reminder."
+    </p>
     <div class="buttons">
       <button
         class="ghost small end"

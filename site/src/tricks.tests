@@ -1,8 +1,8 @@
 import json
 import test_tabs { css, open_tab, wait }
-import ./reading { open_page, open_phone_with, saved_life, strip }
+import ./reading { moment, open_page, open_phone_with, saved_life, strip }
 import ./spelling { trick_of }
-import ./teaching { add, open_taught, splice, states, titles }
+import ./teaching { add, counts, open_taught, press, splice, states, titles }
 
 with test_tabs
 
@@ -10,6 +10,7 @@ test "a trick is known after the splice, and unknown again after Undo" {
   tab = open_page()
   add(tab, "db")
   expect titles(tab) == ["dance → bath"] and states(tab) == ["Unknown"]
+  expect counts(tab) == ["0 turns"]
   splice(tab, 15, 18)
   expect states(tab) == ["Known"]
   tab.click("Undo")
@@ -79,4 +80,25 @@ test "on a phone, the card fits and comes before the stickers" {
   for letters in ["ccc", "fdc", "mcn"] { add(tab, letters) }
   expect tab.bounding_box(css(".tricks")).y < tab.bounding_box(css(".album")).y
   expect not tab.overflows_horizontally(css("html"))
+}
+
+test "the card says why a count stays, once fewer than twelve moments are unprotected" {
+  (last, count) = each((23, "1 turn"), (24, "0 turns"))
+  tab = open_taught()
+  for target in [moment(0), moment(last), "Protect"] { tab.click(target) }
+  press(tab, ["Feed"])
+  expect states(tab) == ["Known"] and counts(tab) == [count]
+  expect tab.has_text(css(".tricks"), "fewer than 12 moments are unprotected") == (last == 24)
+}
+
+test "an edit leaves the count alone, so a trick can be mended before the next turn" {
+  tab = open_taught()
+  press(tab, ["Feed", "Feed"])
+  splice(tab, 18, 14)
+  expect states(tab) == ["Unknown"] and counts(tab) == ["2 turns"]
+  is_mended = each(true, false)
+  if is_mended { tab.click("Undo") }
+  press(tab, ["Feed"])
+  tab.reload()
+  expect counts(tab) == [if is_mended { "3 turns" } else { "0 turns" }]
 }
