@@ -105,3 +105,50 @@ test "with eleven moments free a count stays, but the cue still ends it" {
   offer(edit life, "d")
   expect counts_of(life) == [0]
 }
+
+// A card on which dance → bath has this count, and perhaps a ribbon.
+fn practiced(count: Size, held: Metal?) -> Card {
+  trick = trick_of("db")
+  Card {
+    lines: [Line { trick, count }],
+    ribbons: if held is some(metal) { [Ribbon { trick, metal }] } else { [] },
+  }
+}
+
+test "bronze is won from 4, silver from 12 and gold from 28" {
+  won = [0, 3, 4, 11, 12, 27, 28, 1000].map(
+    count => practiced(count, none).prize(taught().tape, :dance)?.metal.name else "-"
+  )
+  expect won.join(" ") == "- - bronze bronze silver silver gold gold"
+}
+
+test "only the cue of a known trick wins" {
+  held = practiced(28, none)
+  expect held.prize(Life().tape, :dance) is none
+  expect held.prize(taught().tape, :bath) is none and held.prize(taught().tape, none) is none
+}
+
+test "a trick keeps its best ribbon, even if the turn that wins it loses the trick" {
+  (count, best) = each((4, Metal.silver), (12, Metal.silver), (28, Metal.gold))
+  var held = practiced(count, :silver)
+  held.score(taught().tape, :dance, Life().tape)
+  expect held == practiced(0, best)
+}
+
+test "another answer to the same cue has a ribbon of its own" {
+  var held = practiced(0, :gold)
+  held.drop(trick_of("db"))
+  held.add(trick_of("dc"))
+  for _ in 0..4 { held.score(Life().tape, :meal, Life().tape) }
+  held.score(Life().tape, :dance, Life().tape)
+  expect held.ribbons == [
+    Ribbon { trick: trick_of("db"), metal: :gold },
+    Ribbon { trick: trick_of("dc"), metal: :bronze },
+  ]
+}
+
+test "thunder's fright wins no ribbon" {
+  var life = with_tricks(Life(), ["fc"])
+  offer(edit life, "mmmmmmm")
+  expect counts_of(life) == [8] and life.card.ribbons.is_empty()
+}

@@ -3,6 +3,7 @@ import ./album { Sticker }
 import ./belt
 import ./pencil { Pencil, degrees_per_moment }
 import ./pet
+import ./ribbons { BestRibbon }
 import ./room { Room }
 import ./tape { Memory }
 import ./words
@@ -47,6 +48,7 @@ pub view Cassette() {
     <div class="stickers">
       for habit in pet.shown.stickers { <Sticker habit={habit} class="stuck"/> }
     </div>
+    <BestRibbon/>
     <Pencil degrees={@travel * degrees_per_moment}/>
     <input
       class="name"

@@ -1,7 +1,7 @@
 // The pet's days. A Life is everything that's saved between visits.
 import json { Json }
 import ./activity { Activity }
-import ./card { Card, is_counted }
+import ./card { Card, is_awarded, is_counted, keeps_ribbons }
 import ./habit { Habit }
 import ./recall
 import ./tape {
@@ -105,9 +105,11 @@ pub spec fn leads_to(start: Life, beats: [Beat], end: Life) -> Bool {
   }
 }
 
-// Whether the cassette's label still has its name, and every sticker that it had.
+// Whether the cassette's label still has its name, and every sticker and ribbon that it had.
 spec fn keeps_label(before: Life, after: Life) -> Bool {
-  after.name == before.name and every habit in before.stickers { after.stickers.has(habit) }
+  after.name == before.name
+    and keeps_ribbons(before.card, after.card)
+    and every habit in before.stickers { after.stickers.has(habit) }
 }
 
 // Lives a turn that starts with the owner's offer, or with the pet's own choice if there's none.
@@ -147,6 +149,9 @@ pub fn Life.play(edit self, offer: Activity?) -> List<Beat> {
       and (result.size == 3 or is_counted(turned.card, turned.tape, none, @tape, @card))
   }
 
+  // Only the offer can win a ribbon.
+  claim result.is_empty() or is_awarded(old @card, (old @card).prize(old @tape, offer), @card)
+
   if @is_night() { return [] }
   var beats = @take_turn(offer, if offer is none { :itself } else { :owner })
   if is_stormy(@day) and @diary.size == thunder_moment {
@@ -174,7 +179,9 @@ fn Life.take_turn(edit self, opening: Activity?, cause: Cause) -> List<Beat> {
     result[i].entry == Entry { activity: recall.decide(result[i].before.tape), cause: :itself }
   }
 
-  claim is_counted(old @card, old @tape, if cause == :owner { opening } else { none }, @tape, @card)
+  spec offered = if cause == :owner { opening } else { none }
+  claim is_counted(old @card, old @tape, offered, @tape, @card)
+  claim is_awarded(old @card, (old @card).prize(old @tape, offered), @card)
 
   var beats = List<Beat>()
   steps = turn.play_out(@tape, opening)
@@ -296,6 +303,10 @@ pub fn Life.apply(edit self, change: Change, seen: Tape) -> List<Beat>? {
   // No sticker is ever lost, and only naming changes the name.
   claim every habit in old @stickers { @stickers.has(habit) }
   claim @name == if change is :rename(name) { name } else { old @name }
+
+  // No ribbon is ever lost or lowered, and only a turn wins one.
+  claim keeps_ribbons(old @card, @card)
+  claim change is :play(_) or @card.ribbons == old @card.ribbons
 
   // Adding or dropping a trick changes nothing but the card, and only that or a turn changes it.
   claim if change is :add_trick(_) | :drop_trick(_) {

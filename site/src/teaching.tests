@@ -32,6 +32,8 @@ pub fn states(tab: BrowserTab) -> List<Text> { tab.texts(css(".lines .badge")) }
 
 pub fn counts(tab: BrowserTab) -> List<Text> { tab.texts(css(".count strong")) }
 
+pub fn ribbons_of(tab: BrowserTab) -> List<Text> { tab.texts(css(".ribbons li > span")) }
+
 // Presses each offer, and skips the acting. It wakes the pet first, if it's night.
 pub fn press(tab: BrowserTab, offers: [Str]) {
   for offer in offers {

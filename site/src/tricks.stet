@@ -1,8 +1,9 @@
 // The card on which the owner chooses tricks, and sees how they're coming along.
 import icons { Icon }
 import ./activity { Activity }
-import ./card { Line, Refusal }
+import ./card { Line, Metal, Refusal }
 import ./pet
+import ./ribbons { Ribbons }
 import ./trick { Deed, Trick, knows }
 import ./words { Chip }
 
@@ -27,6 +28,7 @@ pub view Tricks() {
       </p>
     }
     <NewTrick/>
+    <Ribbons/>
   </section>
 }
 
@@ -47,6 +49,7 @@ view Lesson(line: Line) {
       <strong>{line.count.with_noun("turn", "turns")}</strong>
       " without a reminder."
     </p>
+    <p class="outlook">{outlook(line, @is_known)}</p>
     <div class="buttons">
       <button
         class="ghost small end"
@@ -57,6 +60,18 @@ view Lesson(line: Line) {
       </button>
     </div>
   </li>
+}
+
+// What the cue would win now, and how far off the next ribbon is.
+fn outlook(line: Line, is_known: Bool) -> Text {
+  next = match Metal.all.first_where(metal => metal.count > line.count) {
+    some(metal) => "{metal.title} in {(metal.count - line.count).with_noun("turn", "turns")}."
+    none => "There's none higher."
+  }
+
+  reached = card.metal_for(line.count) else return next
+  when = if is_known { "now" } else { "if it's mended" }
+  "{words.offer(line.trick.cue)} wins {reached.name} {when}. {next}"
 }
 
 view Steps(trick: Trick) {
