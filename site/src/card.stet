@@ -73,6 +73,20 @@ pub fn Card.drop(edit self, trick: Trick) {
   if @lines.find_where(line => line.trick == trick) is some(place) { _ = @lines.remove(place) }
 }
 
+// The tricks that are known before a press, and not after its turn or not once it has all ended.
+pub fn Card.forgotten(self, before: Tape, turned: Tape, ended: Tape) -> List<Trick> {
+  claim every trick: Trick {
+    result.has(trick)
+      == (@has(trick)
+        and knows(before, trick)
+        and (not knows(turned, trick) or not knows(ended, trick)))
+  }
+
+  @lines
+    .map(line => line.trick)
+    .filter(trick => knows(before, trick) and not (knows(turned, trick) and knows(ended, trick)))
+}
+
 pub fn is_paused(tape: Tape) -> Bool { tape.moments.count(it => not it.is_protected) < least_free }
 
 // Whether each trick is still on the card, with the count that this turn leaves it.

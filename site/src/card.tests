@@ -39,7 +39,7 @@ test "a pet that was saved before there were tricks keeps everything, and has an
 
 test "a card is saved with the pet, and one that breaks the rules isn't read" {
   var saved = Life()
-  for letters in ["db", "mcn"] { _ = saved.apply(:add_trick(trick_of(letters)), Life().tape) }
+  for letters in ["db", "mcn"] { _ = saved.apply(:add_trick(trick_of(letters)), Life()) }
   text = json.encode(saved)
   expect read_saved(text) == saved and saved.card == card_of(["db", "mcn"])
   (sound, damaged) = each(

@@ -8,7 +8,7 @@ import ./tape {
   Gap, Memory, Position, Stretch, Tape, along, is_spliced, keeps_protected, is_due, length,
   records_many, records_one,
 }
-import ./trick { Trick }
+import ./trick { Trick, knows }
 import ./turn { moments_per_turn }
 
 must only panic explicitly
@@ -94,6 +94,26 @@ pub fn Life.at_risk(self) -> List<Position> {
   @tape.at_risk(if @is_night() { moments_per_day } else { moments_per_day - @diary.size })
 }
 
+// The tricks that this offer would make the pet forget. At night, that's in tomorrow's first turn.
+pub fn Life.warnings(self, offer: Activity?) -> List<Trick> {
+  if @card.lines.is_empty() { return [] }
+  turned = turn.tape_after(@tape, offer)
+  has_storm = is_stormy(@day) and @diary.size + moments_per_turn == thunder_moment
+  @card.forgotten(@tape, turned, if has_storm { turn.tape_after(turned, :fright) } else { turned })
+}
+
+// Whether the tricks warned of are just those on the card that the pet knew before these moments,
+// and didn't after the turn or didn't after the thunder.
+spec fn forgets_just(warned: [Trick], start: Life, lived: [Beat]) -> Bool {
+  lived.size >= 3 and every trick: Trick {
+    warned.has(trick)
+      == (start.card.has(trick)
+        and knows(start.tape, trick)
+        and (not knows(lived[2].after.tape, trick)
+          or not knows(lived[lived.size - 1].after.tape, trick)))
+  }
+}
+
 // Whether the beats lead from one life to the other, with nothing in between. Each one writes its
 // moment in the diary and records it, and does nothing else to the tape.
 pub spec fn leads_to(start: Life, beats: [Beat], end: Life) -> Bool {
@@ -147,6 +167,19 @@ pub fn Life.play(edit self, offer: Activity?) -> List<Beat> {
   claim if result.get(2)?.after is some(turned) {
     is_counted(old @card, old @tape, offer, turned.tape, turned.card)
       and (result.size == 3 or is_counted(turned.card, turned.tape, none, @tape, @card))
+  }
+
+  // The warnings were right, and no count drops unless it was warned of or its cue was offered.
+  claim if (old self).warnings(offer) returns warned {
+    result.is_empty() or forgets_just(warned, old self, result)
+  }
+
+  claim if (old self).warnings(offer) returns warned {
+    every i, line in old @card.lines {
+      if knows(old @tape, line.trick) and offer != line.trick.cue and not warned.has(line.trick) {
+        knows(@tape, line.trick) and @card.lines[i].count >= line.count
+      }
+    }
   }
 
   // Only the offer can win a ribbon.
@@ -221,6 +254,9 @@ pub fn Life.wake(edit self) {
     identical(self, old self)
   }
 
+  // The night's warnings are the morning's.
+  claim every offer: Activity? { @warnings(offer) == (old self).warnings(offer) }
+
   if not @is_night() { return }
   @day += 1
   @diary = []
@@ -276,11 +312,13 @@ pub spec fn spares_protected(before: Tape, change: Change, after: Tape) -> Bool 
 
 // Makes a change that the owner chose while looking at `seen`. Returns the moments that were lived,
 // if it was a turn, or none if the change is refused.
-pub fn Life.apply(edit self, change: Change, seen: Tape) -> List<Beat>? {
+pub fn Life.apply(edit self, change: Change, seen: Life) -> List<Beat>? {
   // Nothing is done to a tape that the owner hasn't seen.
-  claim seen == old @tape or identical(@tape, old @tape)
+  claim seen.tape == old @tape or identical(@tape, old @tape)
   spec needs_tape = change is :play(_) | :wake | :edit_tape(_) | :undo(_)
-  claim (result is none) == (seen != old @tape and needs_tape)
+  spec is_misled =
+    change is :play(pressed) and seen.warnings(pressed) != (old self).warnings(pressed)
+  claim (result is none) == ((seen.tape != old @tape and needs_tape) or is_misled)
   claim if result is none { identical(self, old self) }
 
   claim spares_protected(old @tape, change, @tape)
@@ -304,6 +342,11 @@ pub fn Life.apply(edit self, change: Change, seen: Tape) -> List<Beat>? {
   claim every habit in old @stickers { @stickers.has(habit) }
   claim @name == if change is :rename(name) { name } else { old @name }
 
+  // A press makes the pet forget exactly the tricks that the owner saw its button warn of.
+  claim if change is :play(offer) and result is some(lived) and not lived.is_empty() {
+    forgets_just(seen.warnings(offer), old self, lived)
+  }
+
   // No ribbon is ever lost or lowered, and only a turn wins one.
   claim keeps_ribbons(old @card, @card)
   claim change is :play(_) or @card.ribbons == old @card.ribbons
@@ -315,7 +358,11 @@ pub fn Life.apply(edit self, change: Change, seen: Tape) -> List<Beat>? {
 
   claim if change is :wake | :rename(_) | :edit_tape(_) | :undo(_) { @card == old @card }
 
-  if seen != @tape and change is not (:rename(_) | :add_trick(_) | :drop_trick(_)) { return none }
+  if seen.tape != @tape and change is not (:rename(_) | :add_trick(_) | :drop_trick(_)) {
+    return none
+  }
+
+  if change is :play(offer) and seen.warnings(offer) != @warnings(offer) { return none }
   match change {
     :play(offer) => return @play(offer)
     :wake => @wake()

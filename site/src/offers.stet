@@ -1,9 +1,11 @@
-// The buttons that start a turn. Each one shows the habit that it would set off.
+// The buttons that start a turn. Each one shows the habit that it would set off, and the tricks
+// that it would make the pet forget.
 import icons { Icon }
 import ./activity { Activity }
 import ./coach
 import ./mind
 import ./pet
+import ./trick { Trick }
 import ./turn { Step }
 import ./words { Chip }
 
@@ -20,6 +22,7 @@ view Offer(offer: Activity?) {
   live look = offer else :daydream
   live steps = turn.play_out(pet.life.tape, offer)
   live own_steps: List<Step> = if offer is none { @steps } else { @steps[1..] }
+  live at_stake = pet.life.warnings(offer)
 
   // At night the button can't be pressed, but still takes the focus, to show the pet's reasoning.
   <div on.pointerenter={mind.consider(offer)} on.pointerleave={mind.consider(none)}>
@@ -27,7 +30,7 @@ view Offer(offer: Activity?) {
       class="offer plain is-{@look.name}"
       class.hinted={coach.points_at_offer(@look)}
       aria-label={words.offer(@look)}
-      aria-describedby="habit-{@look.name}"
+      aria-describedby="habit-{@look.name} warning-{@look.name}"
       aria-disabled={pet.life.is_night()}
       on.focus={mind.consider(offer)}
       on.blur={mind.consider(none)}
@@ -47,6 +50,24 @@ view Offer(offer: Activity?) {
           <Chip activity={step.activity}/>
         }
       </span>
+      <span
+        class="forgets"
+        class.needed={not pet.life.card.lines.is_empty()}
+        id="warning-{@look.name}"
+      >
+        if not @at_stake.is_empty() { <Warning tricks={@at_stake}/> }
+      </span>
     </button>
   </div>
+}
+
+// No two tricks have the same cue, so a cue's square is enough to show which is meant.
+view Warning(tricks: [Trick]) {
+  live sentence = "Would make {pet.name} forget {words.titles(tricks)}."
+
+  <span class="band" aria-hidden="true" title={@sentence}>
+    "Forgets"
+    for trick in tricks key trick.cue { <Chip activity={trick.cue}/> }
+  </span>
+  <span class="sr-only">{@sentence}</span>
 }

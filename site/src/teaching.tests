@@ -48,7 +48,7 @@ pub fn press(tab: BrowserTab, offers: [Str]) {
 }
 
 pub fn change(edit life: Life, made: life.Change) {
-  seen = copy life.tape
+  seen = copy life
   _ = life.apply(made, seen)
 }
 

@@ -68,7 +68,7 @@ test "two tabs share a card, and a new pet has an empty one" {
 test "a cue that another tab has taken unheard is refused" {
   tab = open_page()
   var elsewhere = saved_life(tab)
-  _ = elsewhere.apply(:add_trick(trick_of("ds")), saved_life(tab).tape)
+  _ = elsewhere.apply(:add_trick(trick_of("ds")), saved_life(tab))
   tab.store(:local, "cassette-pet", json.encode(elsewhere), is_heard: false)
   add(tab, "db")
   expect titles(tab) == ["dance → song"] and tab.has_text(css(".refusal"), "cue is dance")

@@ -61,3 +61,7 @@ pub fn play_out(tape: Tape, opening: Activity?) -> List<Step> {
 
   [first, second, third]
 }
+
+pub fn tape_after(tape: Tape, opening: Activity?) -> Tape {
+  play_out(tape, opening)[moments_per_turn - 1].tape
+}

@@ -52,6 +52,8 @@ pub fn title(trick: Trick) -> Text {
   "{trick.cue.name} → {trick.answer.map(activity => activity.name).join(", ")}"
 }
 
+pub fn titles(tricks: [Trick]) -> Text { tricks.map(trick => "“{title(trick)}”").join(" and ") }
+
 table picture(activity: Activity) -> icons.Drawing {
   :meal     => icons.cookie
   :game     => icons.volleyball

@@ -1,0 +1,79 @@
+import json
+import test_tabs { BrowserTab, css, wait }
+import ./life { Life }
+import ./reading { chips, moment, open_life, saved_life }
+import ./teaching { counts, offer, press, states, taught, with_tricks }
+
+with test_tabs
+
+// Each offer that warns, with the cues that it shows.
+fn warnings(tab: BrowserTab) -> List<Text> {
+  Activity.all
+    .filter(activity => tab.is_visible(css("#warning-{activity.name} .band")))
+    .map(activity => {
+      band = "#warning-{activity.name} .band"
+      cues = List.filled_by(tab.count(css("{band} > span")), i => {
+        tab.attribute(css("{band} > span:nth-of-type({i + 1})"), "title") else panic("it has one")
+      })
+
+      "{words.offer(activity)}: {cues.join(" ")}"
+    })
+}
+
+test "each offer shows the tricks that it would lose, and tells a screen reader" {
+  tab = open_life(with_tricks(taught(), ["mcn", "fc"]))
+  expect warnings(tab) == ["Play ball: meal", "Sing: dance meal", "Leave be: dance meal"]
+  expect tab.attribute("Sing", "aria-describedby") == "habit-song warning-song"
+  expect tab.texts(css("#warning-song .sr-only"))
+    == ["Would make Miso forget “dance → bath” and “meal → cuddle, nap”."]
+  press(tab, ["Sing"])
+  expect states(tab) == ["Unknown", "Unknown", "Known"]
+  expect counts(tab) == ["0 turns", "0 turns", "1 turn"]
+}
+
+test "an offer warns of what the thunder after it would lose" {
+  var life = with_tricks(Life(), ["fc"])
+  offer(edit life, "mmmmmm")
+  expect warnings(open_life(life)) == ["Sing: fright", "Cuddle: fright"]
+  for activity in [Activity.song, Activity.cuddle] {
+    expect trick.knows(turn.tape_after(life.tape, activity), life.card.lines[0].trick)
+  }
+}
+
+test "offers warn before a trick is recorded over, and Protect stops that" {
+  var life = taught()
+  offer(edit life, "mmmmmmmm")
+  tab = open_life(life)
+  expect warnings(tab)
+    == ["Feed", "Play ball", "Bathe", "Tuck in", "Cuddle", "Say boo", "Leave be"].map(
+      it => "{it}: dance"
+    )
+  strip_before = tab.bounding_box(css(".strip")).y - tab.bounding_box(css(".offers")).y
+  for target in [moment(17), moment(18), "Protect"] { tab.click(target) }
+  expect not warnings(tab).has("Feed: dance")
+  expect tab.bounding_box(css(".strip")).y - tab.bounding_box(css(".offers")).y == strip_before
+  press(tab, ["Feed"])
+  expect counts(tab) == ["10 turns"]
+}
+
+test "at night, the warnings are for tomorrow's first turn" {
+  var life = taught()
+  offer(edit life, "mmmm")
+  life.edit_tape(:wind(15))
+  tab = open_life(life)
+  at_night = warnings(tab)
+  expect tab.is_disabled("Feed") and at_night.has("Feed: dance")
+  tab.click("Wake up")
+  expect warnings(tab) == at_night
+  press(tab, ["Feed"])
+  expect states(tab) == ["Unknown"]
+}
+
+test "a press is refused if it would lose a trick that another tab has added unheard" {
+  tab = open_life(Life())
+  tab.store(:local, "cassette-pet", json.encode(with_tricks(Life(), ["mcn"])), is_heard: false)
+  expect warnings(tab).is_empty()
+  tab.click("Play ball")
+  expect tab.is_visible("Another tab has changed the warnings. Take a look, and try again.")
+  expect saved_life(tab).tape == Life().tape and warnings(tab).has("Play ball: meal")
+}
