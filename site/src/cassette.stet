@@ -3,7 +3,7 @@ import ./album { Sticker }
 import ./belt
 import ./pencil { Pencil, degrees_per_moment }
 import ./pet
-import ./ribbons { BestRibbon }
+import ./ribbons { BestRibbon, Ceremony }
 import ./room { Room }
 import ./tape { Memory }
 import ./words
@@ -60,6 +60,7 @@ pub view Cassette() {
       value={pet.life.name}
       on.input={pet.rename(value)}
     />
+    <Ceremony/>
   </div>
 }
 

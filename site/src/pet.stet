@@ -5,10 +5,12 @@ import extra/undo
 import widgets/toasts
 import ./activity { Activity }
 import ./life { Beat, Change, Edit, Life, read_saved }
+import ./news
 import ./sound
 import ./tape { Position, Tape }
 import ./temperament { temperament_of }
 import ./trick { Trick }
+import ./turn { moments_per_turn }
 
 const thinking_time = 1s
 const acting_time = 1.8s
@@ -58,13 +60,15 @@ fn save(change: Change) -> ignorable List<Beat>? {
 
 pub fn play(offer: Activity?) {
   settle()
-  if save(:play(offer)) is some(beats) { act_out(beats) }
+  beats = save(:play(offer)) else return
+  news.hold(@name, offer, beats)
+  act_out(beats)
 }
 
 action act_out(beats: List<Beat>) {
   restart if running
 
-  for beat in beats {
+  for i, beat in beats {
     if beat.entry.cause == :itself {
       @scene = :thinking(beat)
       await sleep(thinking_time)
@@ -73,8 +77,10 @@ action act_out(beats: List<Beat>) {
     @scene = :acting(beat)
     sound.play_note(beat.entry.activity)
     await sleep(acting_time)
+    if i == moments_per_turn - 1 { news.present_prize() }
   }
 
+  news.tell_all()
   @scene = :resting
 }
 
@@ -83,6 +89,7 @@ pub action replay() {
   restart if running
 
   act_out.stop()
+  news.tell_all()
   for step in 0..tape.length {
     position = tape.along(@life.tape.head, step)
     @scene = :replaying(position)
@@ -96,6 +103,7 @@ pub action replay() {
 pub fn skip_acting() {
   replay.stop()
   act_out.stop()
+  news.tell_all()
   @scene = :resting
 }
 
@@ -105,6 +113,7 @@ pub fn wake() {
 }
 
 pub fn start_over() {
+  news.discard()
   settle()
   @saved.set(Life())
 }

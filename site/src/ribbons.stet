@@ -1,10 +1,15 @@
 // The ribbons that the pet has won.
+import ./activity { Activity }
 import ./card { Metal }
+import ./news
 import ./pet
 import ./words
 
+// A new ribbon isn't shown until the pet has performed.
+live shown = news.prize?.earlier else pet.life.card.ribbons
+
 pub view Ribbons() {
-  live best_first = pet.life.card.ribbons.sorted_by(ribbon => -ribbon.metal.count)
+  live best_first = @shown.sorted_by(ribbon => -ribbon.metal.count)
 
   <div class="ribbons">
     <h3>"Ribbons"</h3>
@@ -27,9 +32,28 @@ pub view Ribbons() {
 
 // This is pinned to the cassette's label.
 pub view BestRibbon() {
-  if pet.life.card.ribbons.max_by(ribbon => ribbon.metal.count)?.metal is some(metal) {
+  if @shown.max_by(ribbon => ribbon.metal.count)?.metal is some(metal) {
     <div class="pinned" key={metal} role="img" aria-label="Best ribbon: {metal.name}">
       <Rosette metal={metal}/>
+    </div>
+  }
+}
+
+// This is drawn over the cassette. A toast says the same to a screen reader.
+pub view Ceremony() {
+  if news.presented is some(ribbon) {
+    <div class="ceremony" aria-hidden="true">
+      for i in 0..32 {
+        <span
+          class="confetti is-{Activity.all[i % 8].name}"
+          style.left="{i * 37 % 96 + 2}%"
+          style.top="{i * 23 % 70 + 4}%"
+          style.rotate="{i * 50}deg"
+          style.animation-delay="{i * 7 % 10 * 60}ms"
+        ></span>
+      }
+      <div class="award"><Rosette metal={ribbon.metal}/></div>
+      <p class="banner"><strong>"{ribbon.metal.title}!"</strong>" {words.title(ribbon.trick)}"</p>
     </div>
   }
 }
