@@ -10,7 +10,7 @@ import ./turn { moments_per_turn }
 import ./words
 
 const ceremony_time = 4s
-const reading_time = 10s
+const reading_time = 7s
 
 // A ribbon that's still to be presented, and the ribbons that the pet had before it.
 pub data Prize { winner: Text, ribbon: Ribbon, earlier: List<Ribbon> }

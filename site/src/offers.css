@@ -2,6 +2,7 @@
 
 .offer {
   display: grid;
+  grid-template-columns: minmax(0, 1fr);
   width: 100%;
   gap: 4px;
   justify-items: center;
