@@ -4,16 +4,38 @@ import ./activity { Activity }
 import ./pet
 import ./recall { Run }
 import ./tape { Position, Tape }
+import ./trick { Trick }
 import ./turn
 import ./words { Chip }
 
-// The offer that the owner is pointing at, and hasn't made yet.
+// The offer that the owner is pointing at, and hasn't made yet. Leave be is a daydream.
 var considered: Activity? = none
 
 pub fn consider(offer: Activity?) { @considered = offer }
 
+// The trick whose cue is imagined whenever no offer is pointed at.
+pub var traced: Trick? = none
+
+pub fn toggle_trace(trick: Trick) {
+  @traced = if @traced == trick { none } else { trick }
+  if @traced is none { return }
+  pet.skip_acting()
+  Window.scroll_into_view("workbench")
+}
+
+task stop_tracing {
+  run while @traced is some(trick) and not pet.life.card.has(trick)
+
+  @traced = none
+}
+
 // During a turn, the pet's real reasoning is shown instead.
-live imagined: Activity? = if pet.scene is :resting | :replaying(_) { @considered } else { none }
+live imagined: Activity? = match @considered {
+  _ if pet.scene is :thinking(_) | :acting(_) => none
+  some(:daydream) => none
+  some(offer) => offer
+  none => @traced?.cue
+}
 
 // The tape from which the pet made its present choice, or else will make its next one.
 live tape_in_mind: Tape = match pet.scene {

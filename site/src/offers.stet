@@ -25,14 +25,14 @@ view Offer(offer: Activity?) {
   live at_stake = pet.life.warnings(offer)
 
   // At night the button can't be pressed, but still takes the focus, to show the pet's reasoning.
-  <div on.pointerenter={mind.consider(offer)} on.pointerleave={mind.consider(none)}>
+  <div on.pointerenter={mind.consider(@look)} on.pointerleave={mind.consider(none)}>
     <button
       class="offer plain is-{@look.name}"
       class.hinted={coach.points_at_offer(@look)}
       aria-label={words.offer(@look)}
       aria-describedby="habit-{@look.name} warning-{@look.name}"
       aria-disabled={pet.life.is_night()}
-      on.focus={mind.consider(offer)}
+      on.focus={mind.consider(@look)}
       on.blur={mind.consider(none)}
       on.click={
         // The second half of a double click would use up three more moments of tape.

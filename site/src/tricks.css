@@ -11,7 +11,8 @@
 h3 { flex: auto; font-size: 0.95rem }
 .steps { display: flex; align-items: center; gap: 2px }
 .steps > :global(svg) { width: 14px; height: 14px }
-.buttons { display: flex; gap: 2px; margin: auto -8px 0 }
+.followed { color: var(--muted-foreground) }
+.buttons { display: flex; flex-wrap: wrap; gap: 2px; margin: auto -8px 0 }
 .buttons .end { margin-left: auto }
 
 .new-trick { display: flex; flex-wrap: wrap; align-items: end; gap: 6px 8px }

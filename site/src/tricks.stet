@@ -2,9 +2,12 @@
 import icons { Icon }
 import ./activity { Activity }
 import ./card { Line, Metal, Refusal }
+import ./mind
 import ./pet
+import ./recall
 import ./ribbons { Ribbons }
 import ./trick { Deed, Trick, knows }
+import ./turn
 import ./words { Chip }
 
 // Like the forecasts on the buttons, this is drawn from the saved pet, even while a turn is acted.
@@ -50,7 +53,16 @@ view Lesson(line: Line) {
       " without a reminder."
     </p>
     <p class="outlook">{outlook(line, @is_known)}</p>
+    <p class="followed">{followed(line.trick.cue)}</p>
     <div class="buttons">
+      <button
+        class="ghost small"
+        aria-label="Show on tape: {@title}"
+        aria-pressed={mind.traced == line.trick}
+        on.click={if event.click_count <= 1 { mind.toggle_trace(line.trick) }}
+      >
+        <Icon name={icons.search}/>"Show on tape"
+      </button>
       <button
         class="ghost small end"
         aria-label="Drop {@title}"
@@ -72,6 +84,17 @@ fn outlook(line: Line, is_known: Bool) -> Text {
   reached = card.metal_for(line.count) else return next
   when = if is_known { "now" } else { "if it's mended" }
   "{words.offer(line.trick.cue)} wins {reached.name} {when}. {next}"
+}
+
+// Names the run of tape that the cue would bring to mind, and what came next.
+fn followed(cue: Activity) -> Text {
+  cued = turn.play_out(pet.life.tape, cue)[0]
+  run = recall.best_run(cued.tape) else return "The cue would match nothing on the tape."
+  names = (run.positions() + [run.sequel()]).map(position => {
+    if position == cued.place { "the cue itself" } else { words.label(cued.tape.moments[position]) }
+  })
+
+  "The cue would match {names[..run.size].join(", ")}. Next comes {names[run.size]}."
 }
 
 view Steps(trick: Trick) {

@@ -1,6 +1,6 @@
 import json
 import test_tabs { css, open_tab, wait }
-import ./reading { moment, open_page, open_phone_with, saved_life, strip }
+import ./reading { cells, moment, open_page, open_phone_with, open_with, saved_life, strip }
 import ./spelling { trick_of }
 import ./teaching { add, counts, open_taught, press, splice, states, titles }
 
@@ -101,4 +101,45 @@ test "an edit leaves the count alone, so a trick can be mended before the next t
   press(tab, ["Feed"])
   tab.reload()
   expect counts(tab) == [if is_mended { "3 turns" } else { "0 turns" }]
+}
+
+test "a trick's run is named, and is marked on the tape by mouse, keyboard or finger" {
+  tab = open_phone_with("gmnsmbg")
+  add(tab, "mb")
+  expect tab.texts(css(".followed")) == ["The cue would match game #1, meal #2. Next comes nap #3."]
+  target = "Show on tape: meal → bath"
+  match each("mouse", "keyboard", "finger") {
+    "mouse" => tab.click(target)
+    "keyboard" => tab.press_in(target, "enter")
+    else => tab.tap(target)
+  }
+
+  wait(1s)
+  expect cells(tab, ".matched-run") == [0, 1] and cells(tab, ".sequel") == [2]
+  expect 0.0 <= tab.bounding_box(css(".strip")).y <= 600.0
+}
+
+test "the mark follows edits, gives way to an offer, and goes with its trick" {
+  tab = open_page()
+  add(tab, "db")
+  tab.click("Show on tape: dance → bath")
+  expect cells(tab, ".matched-run") == [18]
+  splice(tab, 15, 18)
+  expect cells(tab, ".matched-run") == [17] and cells(tab, ".sequel") == [18]
+  tab.hover("Leave be")
+  expect cells(tab, ".matched-run") == [3, 4]
+  tab.hover(css("h1"))
+  expect cells(tab, ".matched-run") == [17]
+  tab.click(each("Drop dance → bath", "Show on tape: dance → bath"))
+  add(tab, "db")
+  expect cells(tab, ".matched-run") == [3, 4]
+}
+
+test "the card says if a cue would match nothing, or would lead to itself" {
+  tab = open_with("mgn")
+  for letters in ["db", "nn"] { add(tab, letters) }
+  expect tab.texts(css(".followed")) == [
+    "The cue would match nothing on the tape.",
+    "The cue would match nap #3. Next comes the cue itself.",
+  ]
 }
