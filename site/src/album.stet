@@ -59,8 +59,8 @@ view Card(habit: Habit) {
         class="ghost icon"
         aria-label="Hint for {habit.title}"
         data-tip="Show me how"
-        aria-pressed={coach.goal == habit}
-        on.click={coach.choose(habit)}
+        aria-pressed={coach.goal == coach.Goal.sticker(habit)}
+        on.click={coach.choose(:sticker(habit))}
       >
         <Icon name={icons.lightbulb}/>
       </button>

@@ -1,30 +1,33 @@
-// Talks the owner through teaching one habit.
+// Talks the owner through teaching one habit or trick.
 import icons { Icon }
 import ./activity { Activity }
 import ./habit { Habit }
 import ./hint { Hint }
 import ./pet
 import ./tape { Position }
+import ./trick { Trick }
 import ./words
 
-// A new owner is started off with the first habit.
-var chosen: Habit? = if pet.life.stickers.is_empty() { Habit.disco_bath } else { none }
+pub type Goal = sticker(Habit) | trick(Trick)
 
-pub live goal: Habit? = if @chosen is some(habit) and not pet.shown.stickers.has(habit) {
-  habit
-} else {
-  none
+// A new owner is started off with the first habit.
+var chosen: Goal? = if pet.life.stickers.is_empty() { Goal.sticker(:disco_bath) } else { none }
+
+pub live goal: Goal? = match @chosen {
+  some(:sticker(habit)) if not pet.shown.stickers.has(habit) => @chosen
+  some(:trick(trick)) if pet.life.card.has(trick) => @chosen
+  else => none
 }
 
 // There's no hint during a turn, since the tape that's drawn is still changing.
-live current: Hint? = if @goal is some(habit) and pet.scene is :resting {
-  hint.next_hint(pet.life, habit)
-} else {
-  none
+live current: Hint? = match @goal {
+  some(:sticker(habit)) if pet.scene is :resting => hint.next_hint(pet.life, habit)
+  some(:trick(trick)) if pet.scene is :resting => hint.trick_hint(pet.life, trick)
+  else => none
 }
 
-pub fn choose(habit: Habit) {
-  @chosen = habit
+pub fn choose(wanted: Goal) {
+  @chosen = wanted
   Window.scroll_into_view("workbench")
 }
 
@@ -34,7 +37,7 @@ pub fn points_at_moment(position: Position) -> Bool {
 
 pub fn points_at_offer(activity: Activity) -> Bool {
   match @current {
-    some(:ready) => @goal?.steps[0] == activity
+    some(:ready) => @goal is some(:sticker(habit)) and habit.steps[0] == activity
     some(:record(wanted)) => wanted == activity
     else => false
   }
@@ -45,25 +48,39 @@ fn press(activity: Activity) -> Text {
   if pet.life.is_night() { "Wake {pet.name}, and press {button}" } else { "Press {button}" }
 }
 
-fn instruction(habit: Habit) -> Text {
+fn instruction(wanted: Goal) -> Text {
   moments = pet.life.tape.moments
   match @current {
     none => "Watch what {pet.name} does…"
-    some(:ready) => "The tape is ready. {press(habit.steps[0])}."
+    some(:ready) => match wanted {
+      :sticker(habit) => "The tape is ready. {press(habit.steps[0])}."
+      // Offering the cue would only end the count.
+      :trick(_) => "{pet.name} knows it. Now keep it on the tape, and watch the warnings."
+    }
     some(:splice(moved, after)) =>
       "Splice {words.label(moments[moved])} in after {words.label(moments[after])}."
     some(:record(activity)) => "The tape needs a fresh {activity.name}. {press(activity)}."
+    some(:unprotect) if wanted is :trick(_) =>
+      "No hint would get there with this much tape protected. Unprotect some first."
     some(:unprotect) => "Unprotect some tape first, so that there's room to record."
+    some(:stuck) => "No hint would get there from this tape."
+  }
+}
+
+fn title(wanted: Goal) -> Text {
+  match wanted {
+    :sticker(habit) => habit.title
+    :trick(trick) => words.title(trick)
   }
 }
 
 pub view Coach() {
-  if @goal is some(habit) {
+  if @goal is some(wanted) {
     <div class="coach">
       <Icon name={icons.lightbulb}/>
       <p aria-live="polite">
-        <strong>"To teach “{habit.title}”: "</strong>
-        <span class="instruction">{instruction(habit)}</span>
+        <strong>"To teach “{title(wanted)}”: "</strong>
+        <span class="instruction">{instruction(wanted)}</span>
       </p>
       <button class="ghost icon small" aria-label="Stop the hints" on.click={@chosen = none}>
         <Icon name={icons.x}/>

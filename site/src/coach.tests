@@ -1,5 +1,6 @@
 import test_tabs { css, wait }
 import ./reading { cells, moment, open_page, open_with }
+import ./teaching { add, splice, states }
 
 with test_tabs
 
@@ -22,4 +23,35 @@ test "hints can be asked for, and stopped" {
   expect tab.is_visible("The tape needs a fresh fright. Press Say boo.")
   tab.click("Stop the hints")
   expect tab.count(css(".coach")) == 0 and tab.count(css(".hinted")) == 0
+}
+
+test "an unknown trick has hints, which stop short of offering its cue" {
+  tab = open_with("mgcd")
+  add(tab, "mb")
+  tab.click("Hint for meal → bath")
+  expect tab.texts(css(".coach p"))
+    == ["To teach “meal → bath”: The tape needs a fresh bath. Press Bathe."]
+  teaching.press(tab, ["Bathe"])
+  expect tab.is_visible("Splice bath #5 in after meal #7.")
+    and cells(tab, ":has(.hinted)") == [4, 6]
+  splice(tab, 4, 6)
+  expect states(tab) == ["Known"] and tab.has_text(css(".coach"), "Miso knows it.")
+  expect tab.count(css(".hinted")) == 0 and not tab.is_visible("Hint for meal → bath")
+  tab.click("Drop meal → bath")
+  expect tab.count(css(".coach")) == 0
+}
+
+test "where no hint would get to a trick, the page says so" {
+  tab = open_with("mgc".repeat(12))
+  add(tab, "dbs")
+  for target in [moment(0), moment(33), "Protect", "Hint for dance → bath, song"] {
+    tab.click(target)
+  }
+
+  expect tab.is_visible(
+    "No hint would get there with this much tape protected. Unprotect some first."
+  )
+  expect tab.count(css(".hinted")) == 0
+  tab.click("Unprotect")
+  expect tab.is_visible("The tape needs a fresh dance. Press Dance.")
 }

@@ -1,23 +1,33 @@
-// Works out the owner's next move toward a habit, by trying splices on a copy of the tape.
+// Works out the owner's next move toward a habit or a trick, by trying splices on a copy of the
+// tape.
 import ./activity { Activity }
 import ./habit { Habit }
 import ./life { Life }
 import ./tape { Position, Stretch, Tape, length }
+import ./trick { Trick }
 import ./turn
 
 // How far ahead the hints are tried, to see whether they get anywhere.
 const moves_ahead = 20
 
-pub type Hint = ready | splice(moved: Position, after: Position) | record(Activity) | unprotect
+// Once in a long while, a trick takes more than twenty moves.
+const trick_moves_ahead = 40
 
-// How many of the habit's steps would happen in a row, if the owner offered the first one now.
-fn progress(tape: Tape, habit: Habit) -> Int {
-  steps = turn.play_out(tape, habit.steps[0])
-  for i, wanted in habit.steps {
-    if steps[i].activity != wanted { return i }
+pub type Hint =
+  | ready
+  | splice(moved: Position, after: Position)
+  | record(Activity)
+  | unprotect
+  | stuck
+
+// How many of the wanted steps would happen in a row, if the owner offered the first one now.
+fn progress(tape: Tape, wanted: [Activity]) -> Int {
+  steps = turn.play_out(tape, wanted[0])
+  for i, activity in wanted {
+    if steps[i].activity != activity { return i }
   }
 
-  habit.steps.size
+  wanted.size
 }
 
 fn places_of(tape: Tape, activity: Activity) -> List<Position> {
@@ -30,41 +40,39 @@ fn places_of(tape: Tape, activity: Activity) -> List<Position> {
 }
 
 // A splice of one moment that gets the pet further through the habit than it gets now.
-fn helpful_splice(tape: Tape, habit: Habit, done: Int) -> Hint? {
-  for after in places_of(tape, habit.steps[done - 1]) {
-    for moved in places_of(tape, habit.steps[done]).reversed() {
+fn helpful_splice(tape: Tape, wanted: [Activity], done: Int) -> Hint? {
+  for after in places_of(tape, wanted[done - 1]) {
+    for moved in places_of(tape, wanted[done]).reversed() {
       var trial = copy tape
       trial.splice(Stretch { first: moved, last: moved }, after + 1)
-      if progress(trial, habit) > done { return :splice(moved, after) }
+      if progress(trial, wanted) > done { return :splice(moved, after) }
     }
   }
 
   none
 }
 
-fn next_move(tape: Tape, habit: Habit) -> Hint {
-  done = progress(tape, habit)
-  if done == habit.steps.size { return :ready }
+fn next_move(tape: Tape, wanted: [Activity]) -> Hint {
+  done = progress(tape, wanted)
+  if done == wanted.size { return :ready }
   if tape.next_free() is none { return :unprotect }
-  if helpful_splice(tape, habit, done) is some(splice) { return splice }
+  if helpful_splice(tape, wanted, done) is some(splice) { return splice }
 
   // No splice helps, so the tape is short of material.
-  :record(
-    habit.steps.min_by(activity => places_of(tape, activity).size) else panic("a habit has steps")
-  )
+  :record(wanted.min_by(activity => places_of(tape, activity).size) else panic("a habit has steps"))
 }
 
 // Whether following the moves, storms and all, soon gets the tape ready.
-fn gets_ready(life: Life, habit: Habit) -> Bool {
+fn gets_ready(life: Life, wanted: [Activity], moves: Int) -> Bool {
   var trial = copy life
-  for _ in 0..moves_ahead {
+  for _ in 0..moves {
     trial.wake()
-    match next_move(trial.tape, habit) {
+    match next_move(trial.tape, wanted) {
       :ready => return true
       :splice(moved, after) =>
         trial.edit_tape(:splice(Stretch { first: moved, last: moved }, after + 1))
       :record(activity) => _ = trial.play(activity)
-      :unprotect => return false
+      :unprotect | :stuck => return false
     }
   }
 
@@ -72,10 +80,21 @@ fn gets_ready(life: Life, habit: Habit) -> Bool {
 }
 
 pub fn next_hint(life: Life, habit: Habit) -> Hint {
-  move = next_move(life.tape, habit)
+  move = next_move(life.tape, habit.steps)
 
   // If the recording is hemmed in, each turn can record over what the last one was played for.
   is_hemmed_in = life.tape.moments.any(memory => memory.is_protected)
-  if move is :record(_) and is_hemmed_in and not gets_ready(life, habit) { return :unprotect }
+  if move is :record(_) and is_hemmed_in and not gets_ready(life, habit.steps, moves_ahead) {
+    return :unprotect
+  }
+
   move
+}
+
+// Gives a move only if following the moves would teach the trick.
+pub fn trick_hint(life: Life, trick: Trick) -> Hint {
+  var wanted: List<Activity> = [trick.cue]
+  for activity in trick.answer { wanted.push(activity) }
+  if gets_ready(life, wanted, trick_moves_ahead) { return next_move(life.tape, wanted) }
+  if life.tape.moments.any(memory => memory.is_protected) { :unprotect } else { :stuck }
 }

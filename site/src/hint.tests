@@ -1,4 +1,5 @@
 import ./spelling { tape_of }
+import ./trick { knows }
 
 test "the hint goes to the run that the pet would really follow" {
   expect next_hint(Life.with_tape(tape_of("dsbmdgc")), :disco_bath) == :splice(2, 4)
@@ -21,7 +22,7 @@ fn follow_hints(edit life: Life, habit: Habit, moves: Int = 12) -> Bool {
       :record(activity) => _ = life.play(activity)
       :splice(moved, after) =>
         life.edit_tape(:splice(Stretch { first: moved, last: moved }, after + 1))
-      :unprotect => return false
+      :unprotect | :stuck => return false
     }
 
     if life.stickers.has(habit) { return true }
@@ -73,4 +74,39 @@ test "the hints don't ask for room if what's free will do" {
   tape.set_protected(Stretch { first: 0, last: 31 }, true)
   var life = Life.with_tape(tape)
   expect next_hint(life, :disco_bath) == :record(:bath) and follow_hints(edit life, :disco_bath)
+}
+
+test "a trick's hints teach it, or say at once that there's too little room" (
+  offers: [Activity?],
+  protected: [Stretch],
+  wanted: Trick,
+) {
+  set_time_limit(120s)
+  var life = Life()
+  for offer in offers {
+    life.wake()
+    _ = life.play(offer)
+  }
+
+  for stretch in protected { life.edit_tape(:set_protected(stretch, true)) }
+  if trick_hint(life, wanted) == :unprotect {
+    expect life.tape.moments.count(memory => not memory.is_protected) < 18
+    life.edit_tape(:set_protected(Stretch { first: 0, last: 35 }, false))
+  }
+
+  for _ in 0..40 {
+    hint = trick_hint(life, wanted)
+    expect (hint == :ready) == knows(life.tape, wanted) and hint is not (:unprotect | :stuck)
+    match hint {
+      :splice(moved, after) =>
+        life.edit_tape(:splice(Stretch { first: moved, last: moved }, after + 1))
+      :record(activity) => {
+        life.wake()
+        _ = life.play(activity)
+      }
+      else => break
+    }
+  }
+
+  expect knows(life.tape, wanted)
 }

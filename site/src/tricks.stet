@@ -2,6 +2,7 @@
 import icons { Icon }
 import ./activity { Activity }
 import ./card { Line, Metal, Refusal }
+import ./coach
 import ./mind
 import ./pet
 import ./recall
@@ -63,6 +64,16 @@ view Lesson(line: Line) {
       >
         <Icon name={icons.search}/>"Show on tape"
       </button>
+      if not @is_known {
+        <button
+          class="ghost small"
+          aria-label="Hint for {@title}"
+          aria-pressed={coach.goal == coach.Goal.trick(line.trick)}
+          on.click={coach.choose(:trick(line.trick))}
+        >
+          <Icon name={icons.lightbulb}/>"Hint"
+        </button>
+      }
       <button
         class="ghost small end"
         aria-label="Drop {@title}"
