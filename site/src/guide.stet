@@ -1,6 +1,7 @@
 // The inlay card, which explains the toy.
 import widgets/dialog
 import ./bench
+import ./card { Metal }
 import ./keys { KeyList }
 import ./life
 import ./pet
@@ -30,6 +31,29 @@ pub view Guide(on.close) {
     <p>
       "Each button shows what would follow it. Scissors mark a habit that comes from a join in the tape."
     </p>
+    <h3>"Tricks"</h3>
+    <p>
+      "Put up to {card.capacity} tricks on the card. Each is a cue, and an answer of one or two "
+      "activities. {pet.name} knows a trick when the cue's button begins with that answer."
+    </p>
+    <ul>
+      <li>
+        <strong>"The count"</strong>
+        " goes up with each turn that a trick stays known, thunder's included. Offering the cue or "
+        "forgetting the trick puts it back to 0. It waits while fewer than {card.least_free} moments "
+        "are unprotected. Edits never change it, so you can mend a trick before the next turn."
+      </li>
+      <li>
+        <strong>"Ribbons"</strong>
+        " are won by offering the cue of a known trick: bronze from a count of {Metal.bronze.count}, "
+        "silver from {Metal.silver.count} and gold from {Metal.gold.count}. They stay if you drop the trick."
+      </li>
+      <li>
+        <strong>"Warnings"</strong>
+        " on a button show the cue of each trick that it, or the thunder after it, would make "
+        "{pet.name} forget. Choose another, or wind, splice or protect until the warning goes."
+      </li>
+    </ul>
     <KeyList/>
     <footer>
       <button class="ghost" on.click={if await start_over() { await on.close() }}>
@@ -43,7 +67,7 @@ pub view Guide(on.close) {
 fn start_over() -> Bool {
   is_sure = await dialog.confirm(
     "Say goodbye to {pet.name}?",
-    detail: "You'll get a new cassette. This one's tape and stickers will be gone for good.",
+    detail: "You'll get a new cassette. This one's tape, stickers, tricks and ribbons will be gone for good.",
     accept: "Say goodbye",
     is_destructive: true,
   )

@@ -143,3 +143,16 @@ test "the card says if a cue would match nothing, or would lead to itself" {
     "The cue would match nap #3. Next comes the cue itself.",
   ]
 }
+
+test "How it works explains tricks" {
+  tab = open_page()
+  tab.click("How it works")
+  expect tab.has_text(css("dialog"), "bronze from a count of 4, silver from 12 and gold from 28.")
+}
+
+test "typing in the card's lists doesn't set off the tape's shortcuts" {
+  tab = open_page()
+  tab.click(moment(0))
+  tab.press_in("Cue", "p")
+  expect saved_life(tab).tape.moments.all(memory => not memory.is_protected)
+}
