@@ -1,6 +1,9 @@
-import ./life { Life, read_saved }
+import random
+import ./life { Change, Life, read_saved }
+import ./model { Model }
 import ./spelling { tape_of, trick_of }
-import ./teaching { counts_of, offer, protect, taught, with_tricks }
+import ./tape { Stretch }
+import ./teaching { change, counts_of, offer, protect, taught, with_tricks }
 
 fn card_of(tricks: [Str]) -> Card {
   var made = Card()
@@ -151,4 +154,105 @@ test "thunder's fright wins no ribbon" {
   var life = with_tricks(Life(), ["fc"])
   offer(edit life, "mmmmmmm")
   expect counts_of(life) == [8] and life.card.ribbons.is_empty()
+}
+
+fn steps_of(trick: Trick) -> List<Activity> {
+  var steps: List<Activity> = [trick.cue]
+  for activity in trick.answer { steps.push(activity) }
+  steps
+}
+
+fn expect_same(life: Life, model: Model) {
+  expect life.tape.moments == model.moments and life.tape.head == model.head
+  expect life.card.lines.map(
+    line => (steps_of(line.trick), line.count, knows(life.tape, line.trick))
+  ) == model.tricks.map(kept => (kept.steps, kept.count, model.knows(kept.steps)))
+  expect model.wins.all(win => life.card.ribbons.count(it => steps_of(it.trick) == win.0) == 1)
+  for ribbon in life.card.ribbons {
+    ranks = model.wins.filter(win => win.0 == steps_of(ribbon.trick)).map(win => win.1)
+    expect ranks.max() == Int(ribbon.metal) + 1
+  }
+}
+
+// Most of the tricks that this adds are known already, so that their counts get somewhere.
+fn meddle(edit life: Life, edit model: Model, edit dice: random.Rng) {
+  first = dice.below(36)
+  last = min(first + dice.below(9), 35)
+  stretch = Stretch { first, last }
+  match dice.below(16) {
+    0..=3 => {
+      steps = model.forecast(Activity.all[dice.below(8)])[..2 + dice.below(2)]
+      if steps.has(:daydream) { return }
+      change(edit life, :add_trick(trick_of(spelling.spell(steps))))
+      model.add(steps)
+    }
+    4 | 5 => if life.card.lines.find_where(line => not knows(life.tape, line.trick))
+        is some(place) {
+      change(edit life, :drop_trick(copy life.card.lines[place].trick))
+      _ = model.tricks.remove(place)
+    }
+    6 => {
+      is_protected = life.tape.is_protected(stretch)
+      change(edit life, :edit_tape(:set_protected(stretch, not is_protected)))
+      model.toggle_protection(first, last)
+    }
+    7 => {
+      after = dice.below(36)
+      change(edit life, :edit_tape(:splice(stretch, after + 1)))
+      model.splice(first, last, after)
+    }
+    8 => {
+      change(edit life, :edit_tape(:wind(first)))
+      model.head = (model.head + first) % 36
+    }
+    else => {}
+  }
+}
+
+// An owner who's after a count heeds the warnings, and holds back each cue until it's reached.
+fn choose_offer(life: Life, edit dice: random.Rng, aim: Int) -> Activity? {
+  var offers: List<Activity?> = [none]
+  for activity in Activity.all[..8] { offers.push(activity) }
+  dice.shuffle(edit offers)
+  careful = offers.find_where(it => {
+    life.warnings(it).is_empty()
+      and life.card.lines.all(line => it != line.trick.cue or line.count >= aim)
+  })
+
+  offers[if aim == 0 { 0 } else { careful else 0 }]
+}
+
+test "counts, ribbons and warnings agree with a plain model, and tricks don't sway the pet" {
+  set_time_limit(240s)
+  var metals = Set<Text>(), losses = 0, pauses = 0
+  for seed in 0..8 {
+    var dice = random.new(seed), life = Life()
+    var model = Model { moments: Life().tape.moments, head: 24 }
+    for _ in 0..100 {
+      meddle(edit life, edit model, edit dice)
+      expect_same(life, model)
+
+      offered = choose_offer(life, edit dice, [0, 4, 12, 28][seed % 4])
+      warned = life.warnings(offered).map(steps_of)
+      var untrained = copy life
+      for line in life.card.lines { change(edit untrained, :drop_trick(line.trick)) }
+      for made in [Change.wake, Change.play(offered)] {
+        change(edit life, made)
+        change(edit untrained, made)
+      }
+
+      model.play(offered)
+      expect warned == model.forgotten
+      expect_same(life, model)
+      expect (life.tape, life.diary, life.stickers)
+        == (untrained.tape, untrained.diary, untrained.stickers)
+      losses += warned.size
+      if is_paused(life.tape) { pauses += 1 }
+    }
+
+    expect read_saved(json.encode(life)) == life
+    for ribbon in life.card.ribbons { metals.add(ribbon.metal.name) }
+  }
+
+  expect metals.size == 3 and losses >= 20 and pauses >= 20
 }

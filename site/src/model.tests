@@ -2,7 +2,20 @@
 import ./activity { Activity }
 import ./tape { Memory }
 
-pub data Model { moments: List<Memory>, head: Int, day: Int = 1, turns: Int = 0 }
+// A trick is its cue and then its answer.
+pub data Kept { steps: List<Activity>, count: Int = 0 }
+
+pub data Model {
+  moments: List<Memory>,
+  head: Int,
+  day: Int = 1,
+  turns: Int = 0,
+  tricks: List<Kept> = [],
+  // Every ribbon that was ever won, with 1 for bronze, 2 for silver and 3 for gold.
+  wins: List<(List<Activity>, Int)> = [],
+  // What the latest press made it forget.
+  forgotten: List<List<Activity>> = [],
+}
 
 fn Model.latest_first(self) -> List<Memory> { @moments.sorted_by(memory => -memory.number) }
 
@@ -37,10 +50,46 @@ pub fn Model.play(edit self, offer: Activity?) {
     @turns = 0
   }
 
-  @record(offer else @choice())
+  known = @tricks.map(it => it.steps).filter(steps => @knows(steps))
+  @take_turn(offer, offer)
+  turned = copy self
+  if @day % 3 == 2 and @turns == 3 { @take_turn(:fright, none) }
+  @forgotten = known.filter(steps => not turned.knows(steps) or not @knows(steps))
+}
+
+fn Model.take_turn(edit self, opening: Activity?, offer: Activity?) {
+  before = copy self
+  @record(opening else @choice())
   for _ in 0..2 { @record(@choice()) }
   @turns += 1
-  if @day % 3 == 2 and @turns == 3 { @play(:fright) }
+  for i, kept in before.tricks {
+    if offer == kept.steps[0] {
+      rank = [4, 12, 28].count(least => kept.count >= least)
+      if before.knows(kept.steps) and rank > 0 { @wins.push((kept.steps, rank)) }
+      @tricks[i].count = 0
+    } else if not before.knows(kept.steps) or not @knows(kept.steps) {
+      @tricks[i].count = 0
+    } else if @moments.count(memory => memory.is_protected) <= 24 {
+      @tricks[i].count += 1
+    }
+  }
+}
+
+// The cue, and the two things that the pet would do after it.
+pub fn Model.forecast(self, cue: Activity) -> List<Activity> {
+  var later = copy self, steps: List<Activity> = [cue]
+  for i in 0..2 {
+    later.record(steps[i])
+    steps.push(later.choice())
+  }
+
+  steps
+}
+
+pub fn Model.knows(self, steps: [Activity]) -> Bool { @forecast(steps[0])[..steps.size] == steps }
+
+pub fn Model.add(edit self, steps: [Activity]) {
+  if @tricks.size < 3 and @tricks.all(it => it.steps[0] != steps[0]) { @tricks.push(Kept { steps }) }
 }
 
 pub fn Model.toggle_protection(edit self, first: Int, last: Int) {

@@ -46,7 +46,8 @@ pub live temperament = temperament_of(@shown.tape)
 pub live name = if @life.name.is_blank() { "Your pet" } else { @life.name.trim() }
 
 // Every change to the saved pet goes through here, as app.stet claims. Returns any moments that
-// were lived, or none if another tab has changed the tape or the warnings and this one hadn't heard.
+// were lived, or none if another tab has changed the tape or the warnings and this one hadn't
+// heard.
 fn save(change: Change) -> ignorable List<Beat>? {
   seen = copy @life
   beats = @saved.change(it => it.apply(change, seen))

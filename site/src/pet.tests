@@ -1,8 +1,10 @@
 import random
-import test_tabs { BrowserTab, wait }
+import test_tabs { BrowserTab, css, wait }
 import ./model { Model }
 import ./reading { cells, moment, numbers, open_page, saved_life }
+import ./teaching { add, states }
 import ./words
+import ./spelling
 
 fn expect_same(tab: BrowserTab, model: Model) {
   kept = saved_life(tab)
@@ -10,6 +12,8 @@ fn expect_same(tab: BrowserTab, model: Model) {
   expect kept.day == model.day and kept.diary.size == model.turns * 3
   expect numbers(tab) == model.moments.map(it => if it.number > 0 { "{it.number}" } else { "" })
   expect cells(tab, ".at-risk") == model.doomed()
+  expect kept.card.lines.map(line => line.count) == model.tricks.map(it => it.count)
+  expect states(tab).map(it => it == "Known") == model.tricks.map(it => model.knows(it.steps))
 }
 
 fn play_in_both(tab: BrowserTab, edit model: Model, offer: Activity) {
@@ -18,9 +22,11 @@ fn play_in_both(tab: BrowserTab, edit model: Model, offer: Activity) {
     tab.click("Wake up")
   }
 
+  warned = tab.count(css("#warning-{offer.name} .band > span"))
   tab.click(words.offer(offer))
   tab.click("Skip")
   model.play(if offer == :daydream { none } else { offer })
+  expect warned == model.forgotten.size
 }
 
 type Tool = protect | splice | wind
@@ -50,6 +56,11 @@ test "the page agrees with a plain model, through two days of edits and a storm"
   var dice = random.new(each(1, 2))
   var model = Model { moments: Life().tape.moments, head: 24 }
   tab = open_page()
+  for letters in ["mcn", "fc", "sd"] {
+    add(tab, letters)
+    model.add(letters.chars.list().map(spelling.activity_of))
+  }
+
   while model.day < 3 {
     for _ in 0..2 {
       before = copy model
