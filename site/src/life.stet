@@ -194,6 +194,17 @@ pub fn Life.play(edit self, offer: Activity?) -> List<Beat> {
   beats
 }
 
+// Proves that a press goes the same way whatever is on the card. The page never runs this.
+pub fn Life.play_with_each_card(self, other: Card, offer: Activity?) -> (Life, Life) {
+  claim result.0.tape == result.1.tape
+  claim result.0.diary == result.1.diary
+
+  var ours = copy self, theirs = Life { ..self, card: other }
+  _ = ours.play(offer)
+  _ = theirs.play(offer)
+  (ours, theirs)
+}
+
 fn Life.take_turn(edit self, opening: Activity?, cause: Cause) -> List<Beat> {
   claim keeps_protected(old @tape, @tape)
   claim result.size == moments_per_turn
@@ -350,6 +361,13 @@ pub fn Life.apply(edit self, change: Change, seen: Life) -> List<Beat>? {
   // No ribbon is ever lost or lowered, and only a turn wins one.
   claim keeps_ribbons(old @card, @card)
   claim change is :play(_) or @card.ribbons == old @card.ribbons
+
+  // Only a turn changes a count, and a trick only leaves the card if it's the one that's dropped.
+  claim change is :play(_) or every line in old @card.lines {
+    @card.lines.has(line) == (change != Change.drop_trick(line.trick))
+  }
+
+  claim if change is :add_trick(trick) and (old @card).refusal(trick) is none { @card.has(trick) }
 
   // Adding or dropping a trick changes nothing but the card, and only that or a turn changes it.
   claim if change is :add_trick(_) | :drop_trick(_) {

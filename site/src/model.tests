@@ -89,7 +89,9 @@ pub fn Model.forecast(self, cue: Activity) -> List<Activity> {
 pub fn Model.knows(self, steps: [Activity]) -> Bool { @forecast(steps[0])[..steps.size] == steps }
 
 pub fn Model.add(edit self, steps: [Activity]) {
-  if @tricks.size < 3 and @tricks.all(it => it.steps[0] != steps[0]) { @tricks.push(Kept { steps }) }
+  if @tricks.size < 3 and @tricks.all(it => it.steps[0] != steps[0]) {
+    @tricks.push(Kept { steps })
+  }
 }
 
 pub fn Model.toggle_protection(edit self, first: Int, last: Int) {
