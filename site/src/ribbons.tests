@@ -1,5 +1,9 @@
+import json
 import test_tabs { BrowserTab, css, role, wait }
-import ./reading { open_life, open_page, saved_life }
+import ./card { Ribbon }
+import ./life { Life, read_saved }
+import ./reading { open_life, open_page }
+import ./spelling { trick_of }
 import ./teaching { add, counts, offer, open_taught, press, protect, ribbons_of, taught }
 
 with test_tabs
@@ -50,4 +54,28 @@ test "the cassette has the best ribbon, and not the first" {
   tab = open_life(life)
   expect ribbons_of(tab) == ["Silver for dance → bath", "Bronze for fright → cuddle"]
   expect tab.name_of(css(".pinned")) == "Best ribbon: silver"
+}
+
+// A pet that has won a ribbon for each of the 576 possible tricks.
+fn champion(life: Life) -> Life {
+  var won = List<Ribbon>()
+  for cue in "mgdsbncf".chars {
+    for first in "mgdsbncf".chars {
+      for second in ["", "m", "g", "d", "s", "b", "n", "c", "f"] {
+        won.push(Ribbon { trick: trick_of("{cue}{first}{second}"), metal: :bronze })
+      }
+    }
+  }
+
+  saved = json.encode(life).replace(`"ribbons":[]`, `"ribbons":` + json.encode(won))
+  read_saved(saved) else panic("it's a fair pet")
+}
+
+test "every possible trick can have a ribbon, and they fit a phone" {
+  set_time_limit(120s)
+  tab = open_life(champion(taught()))
+  tab.resize(360, 740)
+  press(tab, ["Feed"])
+  expect tab.count(css(".ribbons li")) == 576 and counts(tab) == ["1 turn"]
+  expect not tab.overflows_horizontally(css("html"))
 }
