@@ -1,8 +1,8 @@
 import json
 import test_tabs { BrowserTab, css, wait }
 import ./life { Life }
-import ./reading { chips, moment, open_life, saved_life }
-import ./teaching { counts, offer, press, states, taught, with_tricks }
+import ./reading { moment, open_life, open_phone_with, saved_life }
+import ./teaching { add, counts, offer, press, states, taught, with_tricks }
 
 with test_tabs
 
@@ -76,4 +76,14 @@ test "a press is refused if it would lose a trick that another tab has added unh
   tab.click("Play ball")
   expect tab.is_visible("Another tab has changed the warnings. Take a look, and try again.")
   expect saved_life(tab).tape == Life().tape and warnings(tab).has("Play ball: meal")
+}
+
+test "on a phone, a warning of three tricks makes its button no taller" {
+  tab = open_phone_with("snmcg")
+  tab.resize(360, 740)
+  for letters in ["ss", "mc", "cg"] { add(tab, letters) }
+  height = tab.bounding_box(css(".offers")).height
+  for target in [moment(1), "Wind to here"] { tab.click(target) }
+  expect warnings(tab).has("Play ball: song meal cuddle")
+  expect tab.bounding_box(css(".offers")).height == height
 }
