@@ -100,12 +100,21 @@ fn outlook(line: Line, is_known: Bool) -> Text {
 // Names the run of tape that the cue would bring to mind, and what came next.
 fn followed(cue: Activity) -> Text {
   cued = turn.play_out(pet.life.tape, cue)[0]
-  run = recall.best_run(cued.tape) else return "The cue would match nothing on the tape."
+
+  // The cue is recorded first, perhaps over the very moment that it would have matched.
+  replaced = cued.place.map(place => pet.life.tape.moments[place])
+  start = if replaced is some(memory) and memory.activity == cue {
+    "The cue would record over {words.label(memory)}, and match"
+  } else {
+    "The cue would match"
+  }
+
+  run = recall.best_run(cued.tape) else return "{start} nothing on the tape."
   names = (run.positions() + [run.sequel()]).map(position => {
     if position == cued.place { "the cue itself" } else { words.label(cued.tape.moments[position]) }
   })
 
-  "The cue would match {names[..run.size].join(", ")}. Next comes {names[run.size]}."
+  "{start} {names[..run.size].join(", ")}. Next comes {names[run.size]}."
 }
 
 view Steps(trick: Trick) {

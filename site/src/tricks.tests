@@ -144,6 +144,14 @@ test "the card says if a cue would match nothing, or would lead to itself" {
   ]
 }
 
+test "the card says when a cue would record over its own match" {
+  tab = open_with("db")
+  add(tab, "db")
+  for _ in 0..2 { tab.click("Wind back") }
+  expect states(tab) == ["Unknown"]
+  expect tab.is_visible("The cue would record over dance #1, and match nothing on the tape.")
+}
+
 test "How it works explains tricks" {
   tab = open_page()
   tab.click("How it works")
