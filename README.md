@@ -89,33 +89,50 @@ These must always hold:
 - **Between turns, the red stripes mark just the moments that the rest of the day records over,** or
   at night the next day, unless the tape is edited first. That's so whatever is offered, with or
   without a storm, and however little tape is free. (`Life.at_risk`, stripes.stet)
+- **A press makes the pet forget exactly the tricks that were worked out for its button,** thunder
+  included, and the night's warnings are the morning's. A tab whose warning is out of date has its
+  press refused. A known trick's count only drops if it was warned of or its cue was offered.
+  (`Life.warnings`, `Life.play`, `Life.wake`, `Life.apply`)
+- **No ribbon is lost or lowered,** short of starting a new pet. One is won just by offering a known
+  trick's cue at 4, 12 or 28, and a trick has only one in the list. (`Card`, `Life.play`, `Life.apply`)
+- **A press leaves the same tape and diary whatever is on the card,** and adding or dropping a trick
+  changes only the card. (`Life.play_with_each_card`, `Life.apply`)
+- **Counts follow the four rules above,** and nothing but a turn changes one. (`Card.score`,
+  `Life.play`, `Life.apply`)
+- **The card holds at most three tricks, each with its own cue,** and takes any trick that fits.
+  (`Card`)
 
 ### Where the proofs stop
 
-- They rule out a panic in the four files of rules, but not in the rest of the page. The exception
-  is a save that's edited by hand to have the highest possible day or moment number.
+- They rule out a panic in the six files of rules, but not in the rest of the page. The exception
+  is a save that's edited by hand to have the highest possible day, count or moment number.
 - The 36, and the four moments that the pet compares, are constants that only the tests pin down.
 - They end at values. That a gesture picks the right moments and gap, that a button sends the right
-  offer or edit, and that the stripes are drawn on the right cells, are only tested.
-- The one function that changes the saved pet, `pet.save`, hands `Life.apply` the change and the tape
+  offer or edit, that the stripes are drawn on the right cells, and that each warning is drawn on its
+  own button, are only tested.
+- The one function that changes the saved pet, `pet.save`, hands `Life.apply` the change and the pet
   that this tab knows of. That's only tested, and so is that the mute button keeps to its own key.
 - The claims in app.stet rely on Stet's experimental model of a page.
 - A browser has no lock on its storage, so if two tabs save within a few milliseconds, one change
   may be lost.
+- A version of the page from before tricks doesn't know the card, and drops it when it saves. So
+  reload any tab that's still open from then.
 
 ### Checked as the page runs
 
 - Undo is refused if the earlier tape lacks any of the moments.
-- A saved tape is set aside unless it has 36 moments, each with its own number, and a diary of whole
-  turns.
+- A saved tape is set aside unless it has 36 moments, each with its own number, a diary of whole
+  turns, and a card that keeps to its limits.
 
 ### Only tested
 
 Everything else: what the page draws and says, the stripes while a turn is acted out, dragging by
-mouse and by finger, which edit Undo takes back, saving, hearing another tab, earning stickers, hints
-and hats. One test plays two days of random edits and turns on the page, and compares the tape and
-the stripes with a plain model (model.tests) after each. Another clicks about at random, and watches
-for lost moments. No test listens to the sound.
+mouse and by finger, which edit Undo takes back, saving, hearing another tab, earning stickers, hints,
+hats, opening an older save, and the news of ribbons and forgotten tricks. One test plays two days of
+random edits and turns on the page, and compares the tape, the stripes and the card with a plain model
+(model.tests) after each. Another compares counts, ribbons and warnings with it over 800 presses. A
+third clicks about at random, and watches for lost moments. No test listens to the sound. That
+padlocks are drawn over selected moments, and how the offers look at night, were checked by eye.
 
 ## Decided by the owner
 
@@ -141,6 +158,15 @@ for lost moments. No test listens to the sound.
 - A double click or a held key counts once on Protect and Splice.
 - If some tape is protected, and twenty more hints wouldn't teach the habit, the hint is to
   unprotect some.
+- A trick gets a hint only if forty more would teach it. Otherwise the page says that none would get
+  there, and asks for room if any tape is protected. The hints stop short of offering a known cue.
+- An offer names each trick that it would lose by the square of its cue, and in full to a screen
+  reader. If another tab has changed that warning unheard, the press is refused once.
+- While a turn is acted out, the card and the warnings already show where it ends, as the forecasts
+  do. A ribbon waits until the pet has performed, and the news of a forgotten trick until the thunder
+  is over too. Cutting the acting short brings both at once, and a reload skips the announcement.
+- A trick is its cue and its answer, so dance → bath and dance → song have a ribbon each. A trick
+  that's dropped and added again starts at 0.
 
 ## The code
 
@@ -148,13 +174,14 @@ It's all in site/src.
 
 | Files | What they have |
 |-|-|
-| tape, recall, turn, life | The rules, with their claims |
+| tape, recall, turn, life, trick, card | The rules, with their claims |
 | stripes, proofs/tape | The proof about the red stripes |
 | activity, habit, hint, temperament, belt | Other types and plain functions |
-| pet, bench | The saved pet, the acting out of a turn, and the selection |
+| pet, news, bench | The saved pet, the acting out of a turn, what it did to the tricks, and the selection |
 | cassette, room, creature, props, hats, pencil, sound | The picture and the notes |
-| app, diary, mind, offers, strip, tools, coach, album, guide, keys, words | The rest of the page |
+| app, diary, mind, offers, strip, tools, coach, tricks, ribbons, album, guide, keys, words | The rest of the page |
 
 It uses Stet's look, icons, dialogs, toasts, tooltips, shortcuts, list keys and undo, and the drag
 helper of extra/sortable. It leaves out `Sortable` itself, which moves one row where a splice moves
-a stretch, and the range slider, which couldn't follow a tape that wraps onto several rows.
+a stretch, and the range slider, which couldn't follow a tape that wraps onto several rows. The
+tricks and ribbons are plain lists with no columns to sort, so they don't use extra/data_table.
