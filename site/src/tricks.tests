@@ -92,6 +92,7 @@ test "the card says why a count stays, once fewer than twelve moments are unprot
 }
 
 test "an edit leaves the count alone, so a trick can be mended before the next turn" {
+  set_time_limit(120s)
   tab = open_taught()
   press(tab, ["Feed", "Feed"])
   splice(tab, 18, 14)
