@@ -12,17 +12,16 @@ It's written in Stet, whose pages are experimental. It has been tried only in Ch
 
 ## Questions for the owner
 
-- **Is a trick forgotten if a turn loses it and the thunder brings it back?** The ticket says "after
-  that turn, or after the thunder", so as built it is. The button warns, since the count goes to 0,
-  and the page then says that the thunder brought it back.
-- **Should "its next ribbon" skip those that the trick has won?** As built it goes by the count
-  alone, so a trick that has silver and a count of 0 is four turns from bronze. Winning that is
-  celebrated, and the list keeps the silver.
+- **Should Take back also take away a ribbon or a sticker that the press won?** The ticket says that
+  it puts everything back, but the rules say that neither is ever lost, and the ticket doesn't name
+  them. So as built they stay, and the page says so. The catch is that you can offer a cue, win its
+  ribbon and take the press back, and so keep the count too.
 
 ## How to play
 
 - **Play.** Offer a meal, a game, a bath or a fright, and the pet does two more things by itself.
   Each button shows what would follow. Four turns make a day, and the tape holds three days.
+- **Take back** your last press, if you didn't mean it.
 - **Wind** by turning the pencil, to choose what's recorded over. Red stripes mark what's next to go.
 - **Splice** by dragging along the unrolled tape. Or pick a moment, or both ends of a stretch, press
   Splice and pick its new place.
@@ -62,6 +61,26 @@ These must always hold:
 - A press makes the pet forget exactly the tricks that its button warned of.
 - No ribbon is ever lost or lowered, short of starting a new pet.
 - Tricks never change what the pet does, or what's on its tape.
+
+## Take back
+
+- **It puts the pet back** as it was just before your last press of an offer, Leave be included. The
+  tape, the diary and the counts return, and you have that turn again. Thunder that the press set off
+  is still to come, and if the press brought the night, it's day again. Only a ribbon or a sticker
+  that the press won stays.
+- **It works during the acting or afterwards.** The acting stops, and the page says which press was
+  taken back. It doesn't go on to say that a trick was forgotten.
+- **It goes back one press only,** and is disabled when there's nothing to take back.
+- **The chance ends** when you edit the tape, add or drop a trick, name the pet, wake it or start a
+  new one. It also ends on a reload, or when another tab changes the pet. Skip, picking moments, hints
+  and playing the tape don't end it.
+- **The result is saved,** and other tabs follow it. Undo is for edits alone, and has nothing to undo
+  just after Take back.
+
+These must always hold:
+
+- Taking back a press and making it again leaves the pet just as the first press left it.
+- Take back never undoes another tab's work, even if this tab hasn't heard of it.
 
 ## The rules
 
@@ -142,6 +161,10 @@ padlocks are drawn over selected moments, and how the offers look at night, were
 - **A match stops at four moments.** Runs of four and of five tie, so the later one wins.
 - **A stretch doesn't cross the ends** of the unrolled tape. Picking the last moment and the first
   selects all 36, so such a stretch is protected in two halves.
+- **A trick is forgotten even if the thunder brings it back.** The button warns, since the count goes
+  to 0, and the page then says that the thunder brought it back.
+- **"Its next ribbon" goes by the count alone,** so a trick that has silver and a count of 0 is four
+  turns from bronze. Winning that is celebrated, and the list keeps the silver.
 
 ## Where the brief was silent
 
