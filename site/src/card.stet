@@ -73,6 +73,13 @@ pub fn Card.drop(edit self, trick: Trick) {
   if @lines.find_where(line => line.trick == trick) is some(place) { _ = @lines.remove(place) }
 }
 
+// Goes back to an earlier card's tricks and counts, but keeps every ribbon.
+pub fn Card.restore_lines(edit self, earlier: Card) {
+  claim @lines == earlier.lines and @ribbons == old @ribbons
+
+  @lines = earlier.lines
+}
+
 // The tricks that are known before a press, and not after its turn or not once it has all ended.
 pub fn Card.forgotten(self, before: Tape, turned: Tape, ended: Tape) -> List<Trick> {
   claim every trick: Trick {

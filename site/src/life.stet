@@ -43,11 +43,15 @@ pub Life is Json
 // One moment as it was lived, with what the page needs to act it out.
 pub data Beat { entry: Entry, is_odd: Bool, place: Position?, before: Life, after: Life }
 
+// A press of an offer, and the life that it was made on.
+pub data Press { offer: Activity?, before: Life }
+
 pub type Edit = wind(Int) | set_protected(Stretch, Bool) | splice(Stretch, Gap)
 
 // Everything that the page can do to a life.
 pub type Change =
   | play(Activity?)
+  | take_back(Press)
   | wake
   | rename(Text)
   | edit_tape(Edit)
@@ -257,6 +261,23 @@ fn ends_with_habit(diary: [Entry], habit: Habit) -> Bool {
     and ending[1..].all(entry => entry.cause == :itself)
 }
 
+// The life as the press left it.
+pub fn Press.outcome(self) -> Life {
+  var later = copy @before
+  _ = later.play(@offer)
+  later
+}
+
+// Returns false if the life isn't just as the press left it, since going back would then undo
+// something else too.
+pub fn Life.take_back(edit self, press: Press) -> Bool {
+  if self != press.outcome() { return false }
+  @tape = press.before.tape
+  @diary = press.before.diary
+  @card.restore_lines(press.before.card)
+  true
+}
+
 pub fn Life.wake(edit self) {
   claim identical(@tape, old @tape) and keeps_label(old self, self) and @card == old @card
   claim if (old self).is_night() {
@@ -326,22 +347,23 @@ pub spec fn spares_protected(before: Tape, change: Change, after: Tape) -> Bool 
 pub fn Life.apply(edit self, change: Change, seen: Life) -> List<Beat>? {
   // Nothing is done to a tape that the owner hasn't seen.
   claim seen.tape == old @tape or identical(@tape, old @tape)
-  spec needs_tape = change is :play(_) | :wake | :edit_tape(_) | :undo(_)
+  spec needs_tape = change is :play(_) | :take_back(_) | :wake | :edit_tape(_) | :undo(_)
   spec is_misled =
     change is :play(pressed) and seen.warnings(pressed) != (old self).warnings(pressed)
-  claim (result is none) == ((seen.tape != old @tape and needs_tape) or is_misled)
+  spec is_too_late = change is :take_back(latest) and latest.outcome() != old self
+  claim (result is none) == ((seen.tape != old @tape and needs_tape) or is_misled or is_too_late)
   claim if result is none { identical(self, old self) }
 
   claim spares_protected(old @tape, change, @tape)
   claim if (old self).is_between_turns() { @is_between_turns() }
 
-  // A turn is just what `play` makes of the offer, and nothing else loses a moment.
+  // A turn is just what `play` makes of the offer. Only that, or taking it back, loses a moment.
   claim if change is :play(offer) and result is some(lived) {
     leads_to(old self, lived, self)
       and any Life.play(_, given) returned beats { given == offer and beats == lived }
   }
 
-  claim if change is not :play(_) and result is some(lived) {
+  claim if change is not (:play(_) | :take_back(_)) and result is some(lived) {
     lived.is_empty() and every memory in (old @tape).moments { @tape.holds(memory) }
   }
 
@@ -362,8 +384,9 @@ pub fn Life.apply(edit self, change: Change, seen: Life) -> List<Beat>? {
   claim keeps_ribbons(old @card, @card)
   claim change is :play(_) or @card.ribbons == old @card.ribbons
 
-  // Only a turn changes a count, and a trick only leaves the card if it's the one that's dropped.
-  claim change is :play(_) or every line in old @card.lines {
+  // Only a turn, or taking it back, changes a count. A trick only leaves the card if it's the one
+  // that's dropped.
+  claim change is :play(_) | :take_back(_) or every line in old @card.lines {
     @card.lines.has(line) == (change != Change.drop_trick(line.trick))
   }
 
@@ -383,6 +406,7 @@ pub fn Life.apply(edit self, change: Change, seen: Life) -> List<Beat>? {
   if change is :play(offer) and seen.warnings(offer) != @warnings(offer) { return none }
   match change {
     :play(offer) => return @play(offer)
+    :take_back(press) => if not @take_back(press) { return none }
     :wake => @wake()
     :rename(name) => @name = name
     :edit_tape(made) => @edit_tape(made)

@@ -1,5 +1,6 @@
 import json
-import ./spelling { letters_of, spell, tape_of }
+import ./spelling { letters_of, spell, tape_of, trick_of }
+import ./teaching { counts_of, taught, with_tricks }
 
 fn diary_of(life: Life) -> Text { spell(life.diary.map(entry => entry.activity)) }
 
@@ -75,6 +76,55 @@ test "any edit can be undone, and a turn can't" (change: Edit) {
   played = copy life
   life.undo(Life().tape)
   expect life == played
+}
+
+fn make_press(edit life: Life, offer: Activity?) -> Press {
+  press = Press { offer, before: life }
+  _ = life.play(offer)
+  press
+}
+
+test "a press is taken back once, with its thunder and its night, and can be made again" {
+  var life = with_tricks(Life(), ["fc"])
+  teaching.offer(edit life, "mmmmmm")
+  press = make_press(edit life, :song)
+  played = copy life
+  expect life.is_night() and counts_of(life) == [0]
+  expect life.take_back(press) and life == press.before and counts_of(life) == [6]
+  expect not life.take_back(press) and life == press.before
+  _ = life.play(:song)
+  expect life == played
+}
+
+test "a ribbon and a sticker outlast the press that won them" {
+  var life = taught()
+  teaching.offer(edit life, "mmmmm")
+  press = make_press(edit life, :dance)
+  played = copy life
+  expect life.take_back(press) and life.tape == press.before.tape and counts_of(life) == [5]
+  expect life.card.ribbons.map(it => it.metal) == [:bronze] and life.stickers == [:disco_bath]
+  _ = life.play(:dance)
+  expect life == played
+}
+
+test "a press isn't taken back after any other change, even one that leaves the tape alone" {
+  var life = taught()
+  teaching.protect(edit life, 0, each(0, 35))
+  teaching.offer(edit life, "mm")
+  press = make_press(edit life, none)
+  seen = copy life
+  teaching.change(
+    edit life,
+    each(
+      Change.play(:meal),
+      Change.rename("Dolby"),
+      Change.edit_tape(:wind(1)),
+      Change.add_trick(trick_of("fc")),
+      Change.drop_trick(trick_of("db")),
+    ),
+  )
+  changed = copy life
+  expect life.apply(:take_back(press), seen) is none and life == changed
 }
 
 type Move = play(Activity?) | wake | wind(i8) | protect(Stretch) | splice(Stretch, Gap)
