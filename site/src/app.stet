@@ -13,6 +13,7 @@ import ./offers { Offers }
 import ./pet
 import ./room
 import ./sound
+import ./take_back { TakeBack }
 import ./tools { Workbench }
 import ./tricks { Tricks }
 
@@ -37,6 +38,7 @@ view Page() {
         <Diary/>
         <Narration/>
         <Mind/>
+        <TakeBack/>
         <Offers/>
       </section>
       <Workbench/>

@@ -2,7 +2,7 @@ import json
 import random
 import test_tabs { BrowserTab, css, wait }
 import ./life { Life }
-import ./reading { cells, moment, open_page, open_with, saved_life, strip }
+import ./reading { cells, change_unheard, moment, open_page, open_with, saved_life, strip }
 import ./tape { Stretch }
 
 with test_tabs
@@ -124,13 +124,6 @@ test "picking a moment that the turn has already taken selects no other" {
   expect tab.is_visible("Too late: this turn has recorded over fright #3.")
   tab.press("p")
   expect strip(tab) == "bcmsnbcm"
-}
-
-// Saves a change as another tab would, while this one is frozen and doesn't hear of it.
-fn change_unheard(tab: BrowserTab, change: fn(edit Life)) {
-  var life = saved_life(tab)
-  change(edit life)
-  tab.store(:local, "cassette-pet", json.encode(life), is_heard: false)
 }
 
 fn feed_and_protect(edit life: Life) {

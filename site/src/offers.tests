@@ -1,24 +1,10 @@
 import json
-import test_tabs { BrowserTab, css, wait }
+import test_tabs { css, wait }
 import ./life { Life }
 import ./reading { moment, open_life, open_phone_with, saved_life }
-import ./teaching { add, counts, offer, press, states, taught, with_tricks }
+import ./teaching { add, counts, offer, press, states, taught, warnings, with_tricks }
 
 with test_tabs
-
-// Each offer that warns, with the cues that it shows.
-fn warnings(tab: BrowserTab) -> List<Text> {
-  Activity.all
-    .filter(activity => tab.is_visible(css("#warning-{activity.name} .band")))
-    .map(activity => {
-      band = "#warning-{activity.name} .band"
-      cues = List.filled_by(tab.count(css("{band} > span")), i => {
-        tab.attribute(css("{band} > span:nth-of-type({i + 1})"), "title") else panic("it has one")
-      })
-
-      "{words.offer(activity)}: {cues.join(" ")}"
-    })
-}
 
 test "each offer shows the tricks that it would lose, and tells a screen reader" {
   tab = open_life(with_tricks(taught(), ["mcn", "fc"]))

@@ -4,7 +4,7 @@ import storage
 import extra/undo
 import widgets/toasts
 import ./activity { Activity }
-import ./life { Beat, Change, Edit, Life, read_saved }
+import ./life { Beat, Change, Edit, Life, Press, read_saved }
 import ./news
 import ./sound
 import ./tape { Position, Tape }
@@ -29,6 +29,14 @@ var is_winding = false
 
 pub live can_undo = @edits.can_undo()
 
+// The press that can still be taken back. It isn't saved, so a reload ends the chance.
+var last_press: Press? = none
+
+pub live can_take_back = @last_press is not none
+
+// The press that was taken back, until the pet next changes.
+pub var taken_back: Press? = none
+
 pub var scene = Scene.resting
 
 pub live life = @saved.value
@@ -46,24 +54,45 @@ pub live temperament = temperament_of(@shown.tape)
 pub live name = if @life.name.is_blank() { "Your pet" } else { @life.name.trim() }
 
 // Every change to the saved pet goes through here, as app.stet claims. Returns any moments that
-// were lived, or none if another tab has changed the tape or the warnings and this one hadn't
-// heard.
+// were lived, or none if it's refused because of something that another tab did unheard.
 fn save(change: Change) -> ignorable List<Beat>? {
   seen = copy @life
   beats = @saved.change(it => it.apply(change, seen))
-  if beats is none {
-    changed = if seen.tape == @life.tape { "the warnings" } else { "the tape" }
-    toasts.show("Another tab has changed {changed}. Take a look, and try again.", kind: :warning)
+  if @life != seen { forget_press() }
+  if beats is none { toasts.show(refusal(change, seen), kind: :warning) }
+  beats
+}
+
+fn refusal(change: Change, seen: Life) -> Text {
+  if change is :take_back(_) {
+    return "Another tab has changed the pet, so that press can't be taken back."
   }
 
-  beats
+  changed = if seen.tape == @life.tape { "the warnings" } else { "the tape" }
+  "Another tab has changed {changed}. Take a look, and try again."
 }
 
 pub fn play(offer: Activity?) {
   settle()
   beats = save(:play(offer)) else return
+
+  // The first beat has the pet as it was saved, with any change that this tab hadn't heard of.
+  if beats.first() is some(beat) { @last_press = Press { offer, before: beat.before } }
   news.hold(@name, offer, beats)
   act_out(beats)
+}
+
+pub fn take_back() {
+  press = @last_press.take() else return
+  if save(:take_back(press)) is none { return }
+  news.discard()
+  settle()
+  @taken_back = press
+}
+
+fn forget_press() {
+  @last_press = none
+  @taken_back = none
 }
 
 action act_out(beats: List<Beat>) {
@@ -131,9 +160,10 @@ pub fn add_trick(trick: Trick) -> Bool {
 
 pub fn drop_trick(trick: Trick) { save(:drop_trick(trick)) }
 
-// Stops acting and forgets the edits, since they're about a tape that has now moved on.
+// Stops acting and forgets the edits and the last press, since the pet has now moved on.
 fn settle() {
   skip_acting()
+  forget_press()
   @edits.clear()
   @is_winding = false
 }

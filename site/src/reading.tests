@@ -70,3 +70,10 @@ pub fn saved_life(tab: BrowserTab) -> Life {
   text = tab.stored(:local, "cassette-pet") else return Life()
   json.try_decode<Life>(text) else panic("the saved pet can't be read")
 }
+
+// Saves a change as another tab would, while this one is frozen and doesn't hear of it.
+pub fn change_unheard(tab: BrowserTab, change: fn(edit Life)) {
+  var life = saved_life(tab)
+  change(edit life)
+  tab.store(:local, "cassette-pet", json.encode(life), is_heard: false)
+}

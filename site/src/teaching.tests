@@ -1,9 +1,11 @@
 // Helps tests to teach tricks, on a life or on the page, and to read the card back.
 import test_tabs { BrowserTab, css, wait }
+import ./activity { Activity }
 import ./life { Life }
 import ./reading { moment, open_page }
 import ./spelling { trick_of }
 import ./tape { Stretch }
+import ./words
 
 pub fn add(tab: BrowserTab, letters: Str) {
   wanted = trick_of(letters)
@@ -33,6 +35,20 @@ pub fn states(tab: BrowserTab) -> List<Text> { tab.texts(css(".lines .badge")) }
 pub fn counts(tab: BrowserTab) -> List<Text> { tab.texts(css(".count strong")) }
 
 pub fn ribbons_of(tab: BrowserTab) -> List<Text> { tab.texts(css(".ribbons li > span")) }
+
+// Each offer that warns, with the cues that it shows.
+pub fn warnings(tab: BrowserTab) -> List<Text> {
+  Activity.all
+    .filter(activity => tab.is_visible(css("#warning-{activity.name} .band")))
+    .map(activity => {
+      band = "#warning-{activity.name} .band"
+      cues = List.filled_by(tab.count(css("{band} > span")), i => {
+        tab.attribute(css("{band} > span:nth-of-type({i + 1})"), "title") else panic("it has one")
+      })
+
+      "{words.offer(activity)}: {cues.join(" ")}"
+    })
+}
 
 // Presses each offer, and skips the acting. It wakes the pet first, if it's night.
 pub fn press(tab: BrowserTab, offers: [Str]) {
