@@ -2,10 +2,15 @@
 ol { display: flex; gap: 9px; margin: 0; padding: 0; list-style: none }
 li { display: flex; gap: 2px; margin: 0 }
 
-.narration { display: flex; align-items: center; justify-content: space-between; gap: 10px; min-height: 3em }
-.narration p { font-size: 1.02rem; line-height: 1.35 }
-.narration button { flex: none }
+/* A day's heading is as wide as its night's, so that the row wraps the same way for both. */
+h2::after { content: attr(data-widest); display: block; height: 0; visibility: hidden }
 
-/* There's room for the longest sentence, so that the buttons below stay still during a turn. */
-@media (max-width: 480px), (901px <= width <= 1100px) { .narration { min-height: 4.2em } }
+.narration { display: grid; grid-template-columns: minmax(0, 1fr) auto; align-items: center; min-height: 3em }
+.narration p { grid-area: 1 / 1; font-size: 1.02rem; line-height: 1.35 }
+.narration button { grid-area: 1 / 2; width: var(--button-width); margin-left: 10px; padding-inline: 0 }
+.wake { --button-width: 7rem }
+.skip { --button-width: 4.25rem }
+
+/* There's room for the longest sentence beside each button, so that the offers below stay still. */
+.narration .spacer { grid-column: 1 / -1; padding-right: calc(var(--button-width) + 10px); visibility: hidden }
 @media (max-width: 480px) { ol { --swatch: 19px; gap: 5px } }

@@ -1,14 +1,15 @@
 // The owner's record of the day, and a sentence about what's happening now.
 import icons { Icon }
-import ./life { Beat }
+import ./life { Entry }
 import ./pet
 import ./room
+import ./tape { Position }
 import ./turn { moments_per_turn }
 import ./words { Chip }
 
 pub view Diary() {
   <div class="diary">
-    <h2>
+    <h2 data-widest="Night {pet.shown.day}">
       if room.is_dark { "Night {pet.shown.day}" } else { "Day {pet.shown.day}" }
     </h2>
     <ol aria-label="Today's turns">
@@ -37,21 +38,27 @@ pub view Narration() {
   <div class="narration">
     <p role="status">
       match pet.scene {
-        :resting => if pet.life.is_night() { {at_night()} } else { {between_turns()} }
+        :resting => if pet.life.is_night() {
+          {at_night(life.is_stormy(pet.life.day + 1))}
+        } else {
+          {between_turns()}
+        }
         :replaying(_) => "This is everything that {pet.name} remembers."
         :thinking(_) => "{pet.name} searches the tape for a time like this…"
-        :acting(beat) => "{story_of(beat)}"
+        :acting(beat) => "{story_of(beat.entry, beat.is_odd, beat.place)}"
       }
     </p>
     if room.is_dark {
-      <button class="primary" on.click={pet.wake()}>
+      <button class="primary wake" on.click={pet.wake()}>
         <Icon name={icons.sun}/>"Wake up"
       </button>
     } else if pet.scene is not :resting {
-      <button class="ghost small" on.click={pet.skip_acting()}>
+      <button class="ghost small skip" on.click={pet.skip_acting()}>
         <Icon name={icons.fast_forward}/>"Skip"
       </button>
     }
+    <p class="spacer wake" aria-hidden="true">{at_night(true)}</p>
+    <p class="spacer skip" aria-hidden="true">{longest_story()}</p>
   </div>
 }
 
@@ -67,24 +74,24 @@ fn between_turns() -> Text {
   if life.is_stormy(pet.life.day) { "{state} A storm will come this evening." } else { state }
 }
 
-fn at_night() -> Text {
-  weather = if life.is_stormy(pet.life.day + 1) {
-    "Tomorrow will be stormy."
-  } else {
-    "Tomorrow will be calm."
-  }
+fn at_night(is_stormy: Bool) -> Text {
+  weather = if is_stormy { "Tomorrow will be stormy." } else { "Tomorrow will be calm." }
 
   "Time for the pencil. Choose what to keep, and what to record over. {weather}"
 }
 
-fn story_of(beat: Beat) -> Text {
-  deed = "{pet.name} {words.does(beat.entry.activity)}"
-  story = match beat.entry.cause {
+fn longest_story() -> Text {
+  story_of(Entry { activity: :fright, cause: :itself }, is_odd: true, place: none)
+}
+
+fn story_of(entry: Entry, is_odd: Bool, place: Position?) -> Text {
+  deed = "{pet.name} {words.does(entry.activity)}"
+  story = match entry.cause {
     :owner => "{deed}, thanks to you."
     :thunder => "Thunder! {deed}."
-    :itself if beat.is_odd => "{deed}. It's an odd habit, from a join in the tape."
+    :itself if is_odd => "{deed}. It's an odd habit, from a join in the tape."
     :itself => "{deed}, all by itself."
   }
 
-  if beat.place is none { "{story} There's no room to record it." } else { story }
+  if place is none { "{story} There's no room to record it." } else { story }
 }

@@ -19,11 +19,13 @@ pub fn open_with(letters: Str) -> BrowserTab { open_life(Life.with_tape(tape_of(
 pub fn open_life(life: Life) -> BrowserTab { open_in(open_blank_tab(), life) }
 
 // On a phone, the unrolled tape is three rows of twelve.
-pub fn open_phone_with(letters: Str) -> BrowserTab {
+pub fn open_phone_with(letters: Str) -> BrowserTab { open_phone(Life.with_tape(tape_of(letters))) }
+
+pub fn open_phone(life: Life) -> BrowserTab {
   tab = open_blank_tab()
   tab.add_touch_screen()
   tab.resize(390, 800)
-  open_in(tab, Life.with_tape(tape_of(letters)))
+  open_in(tab, life)
 }
 
 fn open_in(tab: BrowserTab, life: Life) -> BrowserTab {

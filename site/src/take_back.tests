@@ -1,6 +1,8 @@
 import test_tabs { BrowserTab, css, role, wait }
 import ./life { Change, Life }
-import ./reading { cells, change_unheard, chips, moment, open_life, open_page, saved_life }
+import ./reading {
+  cells, change_unheard, chips, moment, open_life, open_page, open_phone, saved_life,
+}
 import ./spelling { trick_of }
 import ./teaching {
   add, counts, offer, open_taught, press, ribbons_of, states, taught, warnings, with_tricks,
@@ -205,4 +207,46 @@ test "it works while storage is full" {
   tab.set_storage_full(true)
   for target in ["Sing", "Take back"] { tab.click(target) }
   expect diary(tab) == ["meal cuddle nap"] and said(tab) == "Took back “Sing”."
+}
+
+test "it works by mouse, keyboard or finger, and the keyboard keeps its place" {
+  set_time_limit(120s)
+  tab = open_phone(Life())
+  tab.tap("Feed")
+  match each("mouse", "finger", "enter", "space") {
+    "mouse" => tab.click("Take back")
+    "finger" => tab.tap("Take back")
+    key => {
+      tab.press_in("Feed", "shift+tab")
+      tab.press(key)
+      expect tab.is_focused("Take back")
+    }
+  }
+
+  expect saved_life(tab) == Life() and said(tab) == "Took back “Feed”."
+}
+
+// How far down the page the offers are, however it's scrolled.
+fn depth_of_offers(tab: BrowserTab) -> F64 {
+  tab.bounding_box(css(".offers")).y - tab.bounding_box(css("h1")).y
+}
+
+test "it fits, and the offers stay still, even as night turns back to day" {
+  set_time_limit(240s)
+  var life = taught()
+  (width, name) =
+    each((360, "Miso"), (384, "Miso"), (412, "WWWWWWWWWWWWWW"), (920, "Miso"), (1120, "Miso"))
+  life.name = name
+  offer(edit life, "mmmmmm")
+  tab = open_phone(life)
+  tab.resize(width, 740)
+  depth = depth_of_offers(tab)
+  for target in ["Dance", "Skip", "Take back"] {
+    tab.tap(target)
+    wait(if target == "Dance" { 3s } else { 500ms })
+    expect depth_of_offers(tab) == depth and not tab.overflows_horizontally(css("html"))
+  }
+
+  expect said(tab) == "Took back “Dance”. New ribbons and stickers stay."
+  expect tab.bounding_box(css(".take-back p")).height <= tab.bounding_box(css(".take-back")).height
 }
