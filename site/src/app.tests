@@ -159,7 +159,7 @@ test "clicking about at random breaks nothing" {
   expect tab.count(css(".cell")) == 36
 }
 
-test "no random step loses a protected moment, and only a turn loses any" {
+test "no random step loses a protected moment, and only a turn or taking it back loses any" {
   set_time_limit(120s)
 
   // Every other moment is protected, so any turn has to pass some by.
@@ -169,7 +169,7 @@ test "no random step loses a protected moment, and only a turn loses any" {
   }
 
   tab = open_life(life)
-  var turns = 0, edits = 0
+  var turns = 0, edits = 0, last_turn = (life.tape, life.tape)
   for _ in 0..80 {
     is_asking = tab.is_visible("Say goodbye")
     before = saved_life(tab).tape
@@ -178,7 +178,14 @@ test "no random step loses a protected moment, and only a turn loses any" {
     after = saved_life(tab).tape
     lost = before.moments.filter(memory => not after.holds(memory))
     recorded = after.latest_number - before.latest_number
-    expect lost.all(memory => not memory.is_protected) and lost.size <= recorded
+    expect lost.all(memory => not memory.is_protected)
+    if recorded < 0 {
+      expect (after, before) == last_turn and tab.has_text(css(".take-back"), "Took back")
+      continue
+    }
+
+    expect lost.size <= recorded
+    if recorded > 0 { last_turn = (before, after) }
     if recorded > 0 { turns += 1 } else if after != before { edits += 1 }
   }
 
