@@ -22,6 +22,9 @@ pub var presented: Ribbon? = none
 
 var losses = List<Text>()
 
+// Whether the latest press made the pet forget anything, told yet or not.
+var has_losses = false
+
 pub fn hold(name: Str, offer: Activity?, beats: [Beat]) {
   start = beats.first()?.before else return
   if start.card.prize(start.tape, offer) is some(ribbon) {
@@ -30,6 +33,7 @@ pub fn hold(name: Str, offer: Activity?, beats: [Beat]) {
 
   ended = beats[beats.size - 1].after.tape
   forgotten = start.card.forgotten(start.tape, beats[moments_per_turn - 1].after.tape, ended)
+  @has_losses = not forgotten.is_empty()
   lost = forgotten.filter(trick => not knows(ended, trick))
   regained = forgotten.filter(trick => knows(ended, trick))
   if not lost.is_empty() { @losses.push("{name} has forgotten {words.titles(lost)}.") }
@@ -63,11 +67,19 @@ action celebrate(ribbon: Ribbon) {
 
 pub fn tell_all() {
   present_prize()
-  for loss in @losses { toasts.show(loss, kind: :warning, duration: reading_time) }
+  for loss in @losses { tell(loss) }
   @losses = []
 }
 
+// Only a toast that has a button can be withdrawn, which is done by stopping this.
+action tell(loss: Text) {
+  overlap if running
+
+  _ = await toasts.show_with_button(loss, "OK", kind: :warning, duration: reading_time)
+}
+
 pub fn discard() {
+  if @has_losses { tell.stop() }
   celebrate.stop()
   @prize = none
   @presented = none

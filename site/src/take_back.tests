@@ -75,6 +75,18 @@ test "taking back a turn that's being acted out stops it, and nothing is said to
   expect counts(tab) == ["3 turns"] and not tab.has_text(css("body"), "forgotten")
 }
 
+test "news of a forgotten trick goes with its own press, and not with a later one" {
+  tab = open_life(taught())
+  press(tab, ["Sing"])
+  news = "Miso has forgotten “dance → bath”."
+  expect tab.is_visible(news)
+  is_fed = each(false, true)
+  if is_fed { tab.click("Feed") }
+  tab.click("Take back")
+  wait(1s)
+  expect tab.is_visible(news) == is_fed
+}
+
 test "the thunder and the night go back with the press that brought them" {
   set_time_limit(120s)
   tab = open_page()
