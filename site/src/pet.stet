@@ -16,10 +16,19 @@ const thinking_time = 1s
 const acting_time = 1.8s
 const note_time = 350ms
 
+const too_late = "Another tab has changed the pet, so that press can't be taken back."
+
 pub type Scene = resting | thinking(Beat) | acting(Beat) | replaying(Position)
 
 live saved =
   storage.slot("cassette-pet", Life(), from_text: read_saved, on.outside_change: settle())
+
+// How often any tab has changed the pet. Another tab's work can end in the very same pet, as when
+// it starts a new one and makes the same press, and then only this shows it.
+live changes = storage.slot("cassette-pet-changes", 0, shows_notice: false)
+
+// What that count was after this tab's own latest change.
+var own_change = 0
 
 // The tape as it was before each edit. Undo takes back the owner's edits, and never the pet's life.
 var edits = undo.History<Tape>.new()
@@ -58,16 +67,23 @@ pub live name = if @life.name.is_blank() { "Your pet" } else { @life.name.trim()
 fn save(change: Change) -> ignorable List<Beat>? {
   seen = copy @life
   beats = @saved.change(it => it.apply(change, seen))
-  if @life != seen { forget_press() }
-  if beats is none { toasts.show(refusal(change, seen), kind: :warning) }
+  if beats is none {
+    toasts.show(refusal(change, seen), kind: :warning)
+  } else if @life != seen {
+    count_change()
+  }
+
   beats
 }
 
-fn refusal(change: Change, seen: Life) -> Text {
-  if change is :take_back(_) {
-    return "Another tab has changed the pet, so that press can't be taken back."
-  }
+fn count_change() {
+  forget_press()
+  @changes.change(it => it += 1)
+  @own_change = @changes.value
+}
 
+fn refusal(change: Change, seen: Life) -> Text {
+  if change is :take_back(_) { return too_late }
   changed = if seen.tape == @life.tape { "the warnings" } else { "the tape" }
   "Another tab has changed {changed}. Take a look, and try again."
 }
@@ -84,6 +100,12 @@ pub fn play(offer: Activity?) {
 
 pub fn take_back() {
   press = @last_press.take() else return
+  @changes.read_again()
+  if @changes.value != @own_change {
+    @saved.read_again()
+    return toasts.show(too_late, kind: :warning)
+  }
+
   if save(:take_back(press)) is none { return }
   news.discard()
   settle()
@@ -146,6 +168,7 @@ pub fn start_over() {
   news.discard()
   settle()
   @saved.set(Life())
+  count_change()
 }
 
 pub fn rename(new_name: Text) { save(:rename(new_name)) }

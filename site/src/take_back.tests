@@ -1,4 +1,4 @@
-import test_tabs { BrowserTab, css, role, wait }
+import test_tabs { BrowserTab, css, open_tab, role, wait }
 import ./life { Change, Life }
 import ./reading {
   cells, change_unheard, chips, moment, open_life, open_page, open_phone, saved_life,
@@ -200,6 +200,23 @@ test "it's refused if another tab has changed the pet unheard" {
   tab.click("Take back")
   expect saved_life(tab) == theirs and tab.is_visible(too_late)
   expect tab.is_disabled("Take back") and said(tab) == ""
+}
+
+test "it's refused even if another tab's unheard work has led to the very same pet" {
+  tab = open_page()
+  tab.click("Feed")
+  fed = saved_life(tab)
+  other = open_tab("/", browser: "elsewhere")
+  for target in ["Feed", "How it works", "Start a new pet", "Say goodbye", "Feed"] {
+    other.click(target)
+  }
+
+  for key in other.stored_keys(:local) {
+    tab.store(:local, key, other.stored(:local, key), is_heard: false)
+  }
+
+  tab.click("Take back")
+  expect saved_life(tab) == fed and tab.is_visible(too_late) and tab.is_disabled("Take back")
 }
 
 test "what another tab did unheard before the press stays" {
