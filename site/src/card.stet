@@ -153,14 +153,19 @@ pub spec fn keeps_ribbons(was: Card, now: Card) -> Bool {
   }
 }
 
-// Whether the prize or a better ribbon for its trick is listed, and nothing else is new.
+// Whether the prize or a better ribbon for its trick is listed, and nothing else is new. If one was
+// listed already, nothing has changed.
 pub spec fn is_awarded(was: Card, prize: Ribbon?, now: Card) -> Bool {
   won = prize else return now.ribbons == was.ribbons
-  is_listed = any ribbon in now.ribbons {
+  is_listed(won, now)
+    and (not is_listed(won, was) or now.ribbons == was.ribbons)
+    and every ribbon in now.ribbons { ribbon == won or was.ribbons.has(ribbon) }
+}
+
+spec fn is_listed(won: Ribbon, card: Card) -> Bool {
+  any ribbon in card.ribbons {
     ribbon.trick == won.trick and ribbon.metal.count >= won.metal.count
   }
-
-  is_listed and every ribbon in now.ribbons { ribbon == won or was.ribbons.has(ribbon) }
 }
 
 // Takes note of one turn, which led from one tape to the other. Only the owner makes an offer.

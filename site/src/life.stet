@@ -189,6 +189,11 @@ pub fn Life.play(edit self, offer: Activity?) -> List<Beat> {
   // Only the offer can win a ribbon.
   claim result.is_empty() or is_awarded(old @card, (old @card).prize(old @tape, offer), @card)
 
+  // Each habit that's finished has its sticker, and if they all had one already, nothing is added.
+  claim has_stickers_for(@stickers, result)
+  claim if has_stickers_for(old @stickers, result) { @stickers == old @stickers }
+  claim @day == old @day
+
   if @is_night() { return [] }
   var beats = @take_turn(offer, if offer is none { :itself } else { :owner })
   if is_stormy(@day) and @diary.size == thunder_moment {
@@ -227,6 +232,9 @@ fn Life.take_turn(edit self, opening: Activity?, cause: Cause) -> List<Beat> {
     result[i].entry == Entry { activity: recall.decide(result[i].before.tape), cause: :itself }
   }
 
+  claim has_stickers_for(@stickers, result)
+  claim if has_stickers_for(old @stickers, result) { @stickers == old @stickers }
+
   spec offered = if cause == :owner { opening } else { none }
   claim is_counted(old @card, old @tape, offered, @tape, @card)
   claim is_awarded(old @card, (old @card).prize(old @tape, offered), @card)
@@ -254,6 +262,15 @@ fn Life.take_turn(edit self, opening: Activity?, cause: Cause) -> List<Beat> {
   beats
 }
 
+// Whether every habit that these moments finish is among the stickers.
+pub spec fn has_stickers_for(stickers: [Habit], beats: [Beat]) -> Bool {
+  every beat in beats {
+    every habit: Habit {
+      if ends_with_habit(beat.after.diary, habit) { stickers.has(habit) }
+    }
+  }
+}
+
 fn ends_with_habit(diary: [Entry], habit: Habit) -> Bool {
   if diary.size < habit.steps.size { return false }
   ending = diary[diary.size - habit.steps.size..]
@@ -268,9 +285,25 @@ pub fn Press.outcome(self) -> Life {
   later
 }
 
+// Whether all is as it was before the press, except that the stickers and ribbons are untouched.
+spec fn is_taken_back(was: Life, press: Press, now: Life) -> Bool {
+  now == Life { ..press.before, stickers: was.stickers, card: now.card }
+    and now.card.lines == press.before.card.lines
+    and now.card.ribbons == was.card.ribbons
+}
+
 // Returns false if the life isn't just as the press left it, since going back would then undo
 // something else too.
 pub fn Life.take_back(edit self, press: Press) -> Bool {
+  claim result == (old self == press.outcome())
+  claim if result { is_taken_back(old self, press, self) } else { identical(self, old self) }
+
+  // It loses no protected moment, and no other that's older than the press.
+  claim keeps_protected(old @tape, @tape)
+  claim every i, memory in (old @tape).moments {
+    @tape.moments[i] == memory or memory.number > press.before.tape.latest_number
+  }
+
   if self != press.outcome() { return false }
   @tape = press.before.tape
   @diary = press.before.diary
@@ -365,6 +398,11 @@ pub fn Life.apply(edit self, change: Change, seen: Life) -> List<Beat>? {
 
   claim if change is not (:play(_) | :take_back(_)) and result is some(lived) {
     lived.is_empty() and every memory in (old @tape).moments { @tape.holds(memory) }
+  }
+
+  // A press is only taken back from the very life that it left, whatever this tab has seen.
+  claim if change is :take_back(press) and result is some(lived) {
+    lived.is_empty() and old self == press.outcome() and is_taken_back(old self, press, self)
   }
 
   // An edit is just the one that was asked for, and waking or naming leaves the tape alone.
