@@ -248,6 +248,15 @@ fn Life.take_turn(edit self, opening: Activity?, cause: Cause) -> List<Beat> {
     steps[moments_per_turn - 1].tape,
   )
   for i, step in steps {
+    invariant beats.size == i
+    invariant every j, beat in beats {
+      beat.entry
+        == Entry { activity: steps[j].activity, cause: if j == 0 { cause } else { :itself } }
+    }
+
+    invariant has_stickers_for(@stickers, beats)
+    invariant if has_stickers_for(old @stickers, beats) { @stickers == old @stickers }
+
     before = copy self
     entry = Entry { activity: step.activity, cause: if i == 0 { cause } else { :itself } }
     @tape = step.tape
