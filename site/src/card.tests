@@ -1,5 +1,5 @@
 import random
-import ./life { Change, Life, read_saved }
+import ./life { Change, Life, Press, read_saved }
 import ./model { Model }
 import ./spelling { tape_of, trick_of }
 import ./tape { Stretch }
@@ -255,4 +255,34 @@ test "counts, ribbons and warnings agree with a plain model, and tricks don't sw
   }
 
   expect metals.size == 3 and losses >= 20 and pauses >= 20
+}
+
+test "taking back one press in three agrees with a plain model" {
+  set_time_limit(240s)
+  var kept_ribbons = 0, storms = 0
+  for seed in 0..4 {
+    var dice = random.new(seed), life = Life()
+    var model = Model { moments: Life().tape.moments, head: 24 }
+    for _ in 0..100 {
+      meddle(edit life, edit model, edit dice)
+      change(edit life, :wake)
+      press = Press { offer: choose_offer(life, edit dice, 4), before: life }
+      earlier = copy model
+      change(edit life, :play(press.offer))
+      model.play(press.offer)
+      if dice.below(3) == 0 {
+        played = copy life
+        change(edit life, :take_back(press))
+        model.take_back(earlier)
+        expect life.diary == press.before.diary and life.stickers == played.stickers
+        expect Press { offer: press.offer, before: life }.outcome() == played
+        if life.card.ribbons != press.before.card.ribbons { kept_ribbons += 1 }
+        if played.diary.size == life.diary.size + 6 { storms += 1 }
+      }
+
+      expect_same(life, model)
+    }
+  }
+
+  expect kept_ribbons >= 3 and storms >= 3
 }

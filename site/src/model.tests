@@ -57,6 +57,9 @@ pub fn Model.play(edit self, offer: Activity?) {
   @forgotten = known.filter(steps => not turned.knows(steps) or not @knows(steps))
 }
 
+// Goes back to the model as it was before a press, except that no ribbon is ever lost.
+pub fn Model.take_back(edit self, before: Model) { self = Model { ..before, wins: @wins } }
+
 fn Model.take_turn(edit self, opening: Activity?, offer: Activity?) {
   before = copy self
   @record(opening else @choice())
