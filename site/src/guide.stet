@@ -31,6 +31,18 @@ pub view Guide(on.close) {
     <p>
       "Each button shows what would follow it. Scissors mark a habit that comes from a join in the tape."
     </p>
+    <h3>"Taking back a press"</h3>
+    <p>
+      <strong>"Take back"</strong>
+      ", above the offers, puts everything as it was just before your last press, during the turn or "
+      "afterwards. The moments and the counts return, any thunder is still to come, and you have that "
+      "turn again. Only a ribbon or a sticker that the press won stays."
+    </p>
+    <p>
+      "It goes back one press only. The chance ends when you edit the tape, add or drop a trick, name "
+      "or wake the pet, start a new one or reload, or when another tab changes the pet. Undo is for "
+      "edits alone."
+    </p>
     <h3>"Tricks"</h3>
     <p>
       "Put up to {card.capacity} tricks on the card. Each is a cue, and an answer of one or two "

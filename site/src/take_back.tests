@@ -279,3 +279,9 @@ test "it fits, and the offers stay still, even as night turns back to day" {
   expect said(tab) == "Took back “Dance”. New ribbons and stickers stay."
   expect tab.bounding_box(css(".take-back p")).height <= tab.bounding_box(css(".take-back")).height
 }
+
+test "How it works explains it" {
+  tab = open_page()
+  tab.click("How it works")
+  expect tab.has_text(css("dialog"), "It goes back one press only.")
+}
