@@ -78,4 +78,6 @@ test "every possible trick can have a ribbon, and they fit a phone" {
   press(tab, ["Feed"])
   expect tab.count(css(".ribbons li")) == 576 and counts(tab) == ["1 turn"]
   expect not tab.overflows_horizontally(css("html"))
+  tab.click("Take back")
+  expect tab.count(css(".ribbons li")) == 576 and counts(tab) == ["0 turns"]
 }
