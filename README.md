@@ -98,8 +98,8 @@ These must always hold:
   the first unprotected one that the head comes to, and the head stops just past it. A turn does
   nothing else to the tape. (`Tape.record`, `play_out`, `Life.play`)
 - **No handler loses a protected moment.** The page only changes the saved pet through one function,
-  or replaces it after a yes in a dialog. Only a turn loses any moment, and a moment stays protected
-  until it's unprotected or an edit is undone. (app.stet, `Life.apply`)
+  or replaces it after a yes in a dialog. Only a turn, or taking it back, loses any moment, and a
+  moment stays protected until it's unprotected or an edit is undone. (app.stet, `Life.apply`)
 - **No change loses a sticker,** short of starting a new pet. (`Life.apply`)
 - **A tab that has missed a change to the tape can't play on it or edit it** until it has caught up.
   (`Life.apply`)
@@ -116,10 +116,16 @@ These must always hold:
   trick's cue at 4, 12 or 28, and a trick has only one in the list. (`Card`, `Life.play`, `Life.apply`)
 - **A press leaves the same tape and diary whatever is on the card,** and adding or dropping a trick
   changes only the card. (`Life.play_with_each_card`, `Life.apply`)
-- **Counts follow the four rules above,** and nothing but a turn changes one. (`Card.score`,
-  `Life.play`, `Life.apply`)
+- **Counts follow the four rules above,** and only a turn, or taking it back, changes one.
+  (`Card.score`, `Life.play`, `Life.apply`)
 - **The card holds at most three tricks, each with its own cue,** and takes any trick that fits.
   (`Card`)
+- **Take back puts the pet as it was before the press,** apart from its stickers and ribbons, which it
+  leaves alone. It removes only moments that the press recorded. (`Life.take_back`, `Life.apply`)
+- **Any press can be taken back, and making it again leaves the pet just as the first press did.**
+  (again.stet)
+- **Take back is refused unless the saved pet is just as the press left it,** whatever this tab has
+  heard. (`Life.apply`)
 
 ### Where the proofs stop
 
@@ -131,7 +137,10 @@ These must always hold:
   own button, are only tested.
 - The one function that changes the saved pet, `pet.save`, hands `Life.apply` the change and the pet
   that this tab knows of. That's only tested, and so is that the mute button keeps to its own key.
-- The claims in app.stet rely on Stet's experimental model of a page.
+- That the page hands Take back the right press, and ends the chance when it should, is only tested.
+  So is refusing it when another tab's work has led to the very same pet. For that, the page counts
+  every tab's changes under a key of their own.
+ on Stet's experimental model of a page.
 - A browser has no lock on its storage, so if two tabs save within a few milliseconds, one change
   may be lost.
 - A version of the page from before tricks doesn't know the card, and drops it when it saves. So
@@ -149,9 +158,11 @@ Everything else: what the page draws and says, the stripes while a turn is acted
 mouse and by finger, which edit Undo takes back, saving, hearing another tab, earning stickers, hints,
 hats, opening an older save, and the news of ribbons and forgotten tricks. One test plays two days of
 random edits and turns on the page, and compares the tape, the stripes and the card with a plain model
-(model.tests) after each. Another compares counts, ribbons and warnings with it over 800 presses. A
-third clicks about at random, and watches for lost moments. No test listens to the sound. That
-padlocks are drawn over selected moments, and how the offers look at night, were checked by eye.
+(model.tests) after each. Another compares counts, ribbons and warnings with it over 800 presses,
+and a third takes presses back in both. A fourth clicks about at random, and watches for lost moments.
+That Take back leaves the offers still is tested at five widths. No test listens to the sound, or uses
+a real screen reader. That padlocks are drawn over selected moments, and how the offers look at night,
+were checked by eye.
 
 ## Decided by the owner
 
@@ -187,7 +198,10 @@ padlocks are drawn over selected moments, and how the offers look at night, were
   reader. If another tab has changed that warning unheard, the press is refused once.
 - While a turn is acted out, the card and the warnings already show where it ends, as the forecasts
   do. A ribbon waits until the pet has performed, and the news of a forgotten trick until the thunder
-  is over too. Cutting the acting short brings both at once, and a reload skips the announcement.
+  is over too. Cutting the acting short brings both at once, and a reload or Take back skips the
+  announcement. Take back also clears the news of a forgotten trick, if that's still showing.
+- Something that leaves the pet as it is, such as a refused trick or winding to where the head already
+  is, doesn't end the chance to take a press back.
 - A trick is its cue and its answer, so dance → bath and dance → song have a ribbon each. A trick
   that's dropped and added again starts at 0.
 
@@ -198,13 +212,14 @@ It's all in site/src.
 | Files | What they have |
 |-|-|
 | tape, recall, turn, life, trick, card | The rules, with their claims |
-| stripes, proofs/tape | The proof about the red stripes |
+| stripes, proofs/tape, again | The proofs about the red stripes, and about making a press again |
 | activity, habit, hint, temperament, belt | Other types and plain functions |
 | pet, news, bench | The saved pet, the acting out of a turn, what it did to the tricks, and the selection |
 | cassette, room, creature, props, hats, pencil, sound | The picture and the notes |
-| app, diary, mind, offers, strip, tools, coach, tricks, ribbons, album, guide, keys, words | The rest of the page |
+| app, diary, mind, offers, take_back, strip, tools, coach, tricks, ribbons, album, guide, keys, words | The rest of the page |
 
 It uses Stet's look, icons, dialogs, toasts, tooltips, shortcuts, list keys and undo, and the drag
 helper of extra/sortable. It leaves out `Sortable` itself, which moves one row where a splice moves
 a stretch, and the range slider, which couldn't follow a tape that wraps onto several rows. The
-tricks and ribbons are plain lists with no columns to sort, so they don't use extra/data_table.
+tricks and ribbons are plain lists with no columns to sort, so they don't use extra/data_table. Take
+back reports beside its button, since on a phone a toast would cover the offer that's wanted next.
