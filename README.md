@@ -97,9 +97,9 @@ These must always hold:
 - **A protected moment is never recorded over,** by a turn or by a storm. Each new moment replaces
   the first unprotected one that the head comes to, and the head stops just past it. A turn does
   nothing else to the tape. (`Tape.record`, `play_out`, `Life.play`)
-- **No handler loses a protected moment.** The page only changes the saved pet through one function,
-  or replaces it after a yes in a dialog. Only a turn, or taking it back, loses any moment, and a
-  moment stays protected until it's unprotected or an edit is undone. (app.stet, `Life.apply`)
+- **No change loses a protected moment,** short of starting a new pet, which needs a yes in a dialog.
+  Only a turn, or taking it back, loses any moment. A moment stays protected until you unprotect it
+  or undo an edit. (app.stet, `Life.apply`)
 - **No change loses a sticker,** short of starting a new pet. (`Life.apply`)
 - **A tab that has missed a change to the tape can't play on it or edit it** until it has caught up.
   (`Life.apply`)
@@ -108,12 +108,13 @@ These must always hold:
 - **Between turns, the red stripes mark just the moments that the rest of the day records over,** or
   at night the next day, unless the tape is edited first. That's so whatever is offered, with or
   without a storm, and however little tape is free. (`Life.at_risk`, stripes.stet)
-- **A press makes the pet forget exactly the tricks that were worked out for its button,** thunder
-  included, and the night's warnings are the morning's. A tab whose warning is out of date has its
-  press refused. A known trick's count only drops if it was warned of or its cue was offered.
-  (`Life.warnings`, `Life.play`, `Life.wake`, `Life.apply`)
-- **No ribbon is lost or lowered,** short of starting a new pet. One is won just by offering a known
-  trick's cue at 4, 12 or 28, and a trick has only one in the list. (`Card`, `Life.play`, `Life.apply`)
+- **A press makes the pet forget exactly the tricks in its warning,** thunder included. Waking the pet
+  changes no warning, and a press is refused if another tab has made its warning out of date. A press
+  lowers a known trick's count only if it warned of that trick, or offered its cue. (`Life.warnings`,
+  `Life.play`, `Life.wake`, `Life.apply`)
+- **No ribbon is lost or lowered,** short of starting a new pet. Offering a known trick's cue wins
+  bronze from a count of 4, silver from 12 and gold from 28, and nothing else wins one. The list has
+  only each trick's best. (`Card`, `Life.play`, `Life.apply`)
 - **A press leaves the same tape and diary whatever is on the card,** and adding or dropping a trick
   changes only the card. (`Life.play_with_each_card`, `Life.apply`)
 - **Counts follow the four rules above,** and only a turn, or taking it back, changes one.
@@ -122,27 +123,28 @@ These must always hold:
   (`Card`)
 - **Take back puts the pet as it was before the press,** apart from its stickers and ribbons, which it
   leaves alone. It removes only moments that the press recorded. (`Life.take_back`, `Life.apply`)
-- **Any press can be taken back, and making it again leaves the pet just as the first press did.**
-  (again.stet)
+- **Any press can be taken back straight afterwards,** and making it again leaves the pet just as the
+  first press did. (again.stet)
 - **Take back is refused unless the saved pet is just as the press left it,** whatever this tab has
   heard. (`Life.apply`)
 
 ### Where the proofs stop
 
+- They cover the rules, and not the controls or the picture. It's only tested that a gesture picks the
+  right moments and gap, that a button sends the right offer or edit, and that the stripes, forecasts
+  and warnings are drawn where they belong.
+- It's proved that the page saves only in three places: to change the pet (`pet.save`), to start a new
+  one, and to mute. That relies on Stet's experimental model of a page. It's only tested that the
+  first goes by the rules above, with the pet that this tab last saw, and that muting leaves the pet
+  alone.
+- It's only tested that Take back goes to your last press, and that the chance ends when it should.
+  That includes when another tab's work has led to the very same pet, which the page notices by
+  counting every tab's changes.
+- A browser has no lock on its storage, so if two tabs save at almost the same instant, one change may
+  be lost. That gap is in every rule above about another tab, or about never losing something.
 - They rule out a panic in the six files of rules, but not in the rest of the page. The exception
   is a save that's edited by hand to have the highest possible day, count or moment number.
 - The 36, and the four moments that the pet compares, are constants that only the tests pin down.
-- They end at values. That a gesture picks the right moments and gap, that a button sends the right
-  offer or edit, that the stripes are drawn on the right cells, and that each warning is drawn on its
-  own button, are only tested.
-- The one function that changes the saved pet, `pet.save`, hands `Life.apply` the change and the pet
-  that this tab knows of. That's only tested, and so is that the mute button keeps to its own key.
-- That the page hands Take back the right press, and ends the chance when it should, is only tested.
-  So is refusing it when another tab's work has led to the very same pet. For that, the page counts
-  every tab's changes under a key of their own.
- on Stet's experimental model of a page.
-- A browser has no lock on its storage, so if two tabs save within a few milliseconds, one change
-  may be lost.
 - A version of the page from before tricks doesn't know the card, and drops it when it saves. So
   reload any tab that's still open from then.
 
