@@ -1,5 +1,61 @@
 # Reviews
 
+## 2027-01-09, second review, at 0e092ce
+
+This one looked where the review below didn't. Two small bugs, of which neither harms the saved pet.
+The code hasn't changed since that review, so its two bugs are still open.
+
+### Bugs
+
+1. **If a visit starts with a finger on the pencil, its notes all come later, in one blast.**
+   - Input: open or reload the page on a touch screen, with the sound on. Before tapping anything, turn
+     the pencil once round counterclockwise, and let go. Then tap Feed. It also happens to an owner who
+     comes back at night, winds, wakes the pet and feeds it.
+   - Right answer: Feed plays the meal's note, as loud as usual. The winding's notes sound as it's
+     wound, or not at all.
+   - What it did: the winding was silent, and its twelve notes then sounded together with the meal's.
+     One note peaks at 0.16 of full scale. This peaked at 1.08 on a new pet, at 1.7 for the owner who
+     came back, and at 2.1 after two turns of the pencil. That's 7 to 13 times as high, and past the
+     point where sound clips. With a mouse, or after any tap, winding stayed under 0.2.
+2. **In a high-contrast theme, the tape doesn't show what's about to be recorded over.**
+   - Input: turn on forced colors, light or dark, as Windows' contrast themes do. Add dance → bath,
+     splice bath #16 in after dance #19, Feed, and press Show on tape.
+   - Right answer: nine moments are marked as next to go, and dance #19 and bath #16 as the match.
+     README.md says "Red stripes mark what's next to go", and the owner chooses what to protect by them.
+   - What it did: neither mark was drawn, so Show on tape showed nothing on the tape. The key still
+     listed "About to be recorded over" and "The match, and what came next", each beside a blank.
+     Padlocks, joins, the selection, REC and the offers' warnings could all still be seen.
+
+### For the owner to decide
+
+- **A swipe that's meant to scroll can wind the tape, and end the chance to take a press back.** On a
+  390px phone, the pencil answers to an unmarked circle that's 117px across, on the right of the
+  cassette. Teach it, Feed twice, Sing and Skip. Then swipe straight up from just below and to the left
+  of the right-hand reel. The page doesn't scroll, the head moves on four moments, and Take back is
+  disabled, with the trick forgotten. Undo puts the head back, but not the chance. The ticket does say
+  that an edit ends it. Should a straight swipe count as winding?
+
+### What was tried
+
+All on the built page, in Chromium. Touch and forced colors were emulated, and the sound was measured
+at the page's output, and not heard.
+
+- The pencil by mouse and by finger: whole turns, letting go outside it, a second mouse button, and
+  Ctrl+Z afterwards. The notes of a turn, of winding and of Play the tape, and Mute.
+- Quitting the browser kept the last turn. Killing it lost a turn that was 3s old, and kept one that
+  was 8s old, which README.md allows.
+- Leaving the page and coming Back, both during a turn and after another tab had played. Take back
+  rightly stayed in the first case, and ended in the second.
+- Following the hints on the page itself: all twelve stickers on each of eight pets, seven of which had
+  6 to 26 moments protected, and 79 random tricks. Each got there.
+- A second finger during a drag, another tab's turn during a drag, 301 edits and as many Undos, double
+  clicks in the guide, and a name typed through an input method or cut off among emoji.
+- The keyboard's focus after a button vanishes or is disabled. It drops to the page, but Tab went on
+  from the same place after Skip and after Wind to here.
+- Dark mode, a label with all twelve stickers, and larger default fonts. With a 24px font, the page is
+  439px wide in a 390px window, much as in bug 2 below. With 20px it fits.
+- Not tried: other browsers, a real phone and a real screen reader.
+
 ## 2027-01-09, at 8e0a65b
 
 Two small bugs. Nothing was found wrong in the tape, the pet's choices, the counts or the warnings,
