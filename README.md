@@ -10,13 +10,6 @@ Change the tape, and you change the pet.
 
 It's written in Stet, whose pages are experimental. It has been tried only in Chromium.
 
-## Questions for the owner
-
-- **Should Take back also take away a ribbon or a sticker that the press won?** The ticket says that
-  it puts everything back, but the rules say that neither is ever lost, and the ticket doesn't name
-  them. So as built they stay, and the page says so. The catch is that you can offer a cue, win its
-  ribbon and take the press back, and so keep the count too.
-
 ## How to play
 
 - **Play.** Offer a meal, a game, a bath or a fright, and the pet does two more things by itself.
@@ -178,6 +171,10 @@ were checked by eye.
   to 0, and the page then says that the thunder brought it back.
 - **"Its next ribbon" goes by the count alone,** so a trick that has silver and a count of 0 is four
   turns from bronze. Winning that is celebrated, and the list keeps the silver.
+- **Ribbons and stickers stay after Take back,** though the count comes back too. So you can offer a
+  cue, win its ribbon, take the press back and keep both.
+- **Two limits stay.** If two tabs save at the same instant, one change may be lost. A version of the
+  page from before tricks drops the card when it saves.
 
 ## Where the brief was silent
 
