@@ -1,6 +1,6 @@
-import test_tabs { css, wait }
+import test_tabs { BrowserTab, css, wait }
 import ./reading { cells, moment, open_page, open_with }
-import ./teaching { add, splice, states }
+import ./teaching { add, counts, open_taught, splice, states }
 
 with test_tabs
 
@@ -54,4 +54,31 @@ test "where no hint would get to a trick, the page says so" {
   expect tab.count(css(".hinted")) == 0
   tab.click("Unprotect")
   expect tab.is_visible("The tape needs a fresh dance. Press Dance.")
+}
+
+fn said(tab: BrowserTab) -> Text { tab.texts(css(".instruction"))[0] }
+
+test "a trick's hint names the count that its press would wipe" {
+  set_time_limit(120s)
+  tab = open_page()
+  for letters in ["fc", "nnf"] { add(tab, letters) }
+  teaching.press(tab, ["Feed", "Feed", "Feed"])
+  tab.click("Hint for nap → nap, fright")
+  expect said(tab)
+    == "The tape needs a fresh fright. Press Say boo. That lowers the count of “fright → cuddle” from 3 to 0."
+  tab.click("Say boo")
+  expect counts(tab)[0] == "0 turns"
+}
+
+test "a sticker's hint names just the counts that its press would lower" {
+  set_time_limit(120s)
+  tab = open_taught()
+  for letters in ["sd", "fc"] { add(tab, letters) }
+  expect said(tab) == "The tape is ready. Press Dance."
+  teaching.press(tab, ["Feed", "Feed"])
+  expect counts(tab) == ["2 turns", "2 turns", "2 turns"]
+  expect said(tab)
+    == "The tape is ready. Press Dance. That lowers the count of “dance → bath” from 2 to 0, and of “song → dance” from 2 to 0."
+  tab.click("Dance")
+  expect counts(tab) == ["0 turns", "0 turns", "3 turns"]
 }
