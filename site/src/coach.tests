@@ -1,6 +1,11 @@
+import random
 import test_tabs { BrowserTab, css, wait }
-import ./reading { cells, moment, open_page, open_with }
+import ./life { Life }
+import ./reading { cells, moment, open_life, open_page, open_with, saved_life }
+import ./spelling { trick_of }
+import ./tape { Stretch }
 import ./teaching { add, counts, open_taught, splice, states }
+import ./turn
 
 with test_tabs
 
@@ -81,4 +86,105 @@ test "a sticker's hint names just the counts that its press would lower" {
     == "The tape is ready. Press Dance. That lowers the count of “dance → bath” from 2 to 0, and of “song → dance” from 2 to 0."
   tab.click("Dance")
   expect counts(tab) == ["0 turns", "0 turns", "3 turns"]
+}
+
+fn play_turns(edit life: Life, edit dice: random.Rng, turns: Int) {
+  for _ in 0..turns {
+    life.wake()
+    _ = life.play(Activity.all[dice.below(8)])
+  }
+}
+
+// A pet by day, at night or just before a storm, which has had two of its own habits on the card
+// for a turn or two, and then a splice.
+fn draw_life(edit dice: random.Rng) -> Life {
+  var life = Life()
+  (turns, kept_for) = (2 + 2 * dice.below(3), 1 + dice.below(2))
+  play_turns(edit life, edit dice, turns - kept_for)
+  for _ in 0..2 {
+    cue = Activity.all[dice.below(8)]
+    answer = turn.play_out(life.tape, cue)[1].activity
+    if answer != :daydream {
+      teaching.change(edit life, :add_trick(trick_of(spelling.spell([cue, answer]))))
+    }
+  }
+
+  play_turns(edit life, edit dice, kept_for)
+  moved = dice.below(36)
+  life.edit_tape(:splice(Stretch { first: moved, last: moved }, dice.below(37)))
+  life
+}
+
+// When the press would come, with each thing that it would do to a trick that has a count.
+fn situations(life: Life, offer: Activity) -> List<Text> {
+  time = if life.is_night() {
+    "night"
+  } else if life.diary.size == 6 and life.day == 2 {
+    "storm"
+  } else {
+    "day"
+  }
+
+  life.card.lines.filter(line => line.count > 0).map(line => {
+    fate = if line.trick.cue == offer {
+      if line.count == 1 { "cued at 1" } else { "cued" }
+    } else if not trick.knows(life.tape, line.trick) {
+      "unknown"
+    } else if life.warnings(offer).has(line.trick) {
+      "forgotten"
+    } else {
+      "kept"
+    }
+
+    "{time}, {fate}"
+  })
+}
+
+// Presses the outlined offer, and expects that the hint told of just the counts that then fell.
+fn expect_fair_warning(tab: BrowserTab) {
+  told = said(tab)
+  before = saved_life(tab)
+  if before.is_night() { tab.click("Wake up") }
+  tab.click(css(".offer.hinted"))
+  after = saved_life(tab)
+  expect after.tape != before.tape
+  for i, line in before.card.lines {
+    name = words.titles([line.trick])
+    left = after.card.lines[i].count
+    expect told.contains(name) == (left < line.count)
+    expect left >= line.count or told.contains("{name} from {line.count} to {left}")
+  }
+}
+
+test "whatever a hint's press would do to a count, the hint names just those that it lowers" {
+  set_time_limit(240s)
+  is_for_trick = each(false, true)
+  var dice = random.new(1), met = Set<Text>()
+  for _ in 0..200_000 {
+    if met.size == 15 { break }
+    var life = draw_life(edit dice)
+    habit = Habit.all[dice.below(Habit.all.size)]
+    wanted = trick_of(spelling.spell(List.filled_by(3, _ => Activity.all[dice.below(8)])))
+    teaching.change(edit life, :add_trick(wanted))
+    if life.stickers.has(habit) or not life.card.has(wanted) { continue }
+    offer = match if is_for_trick {
+      hint.trick_hint(life, wanted)
+    } else {
+      hint.next_hint(life, habit)
+    } {
+      :record(activity) => activity
+      :ready if not is_for_trick => habit.steps[0]
+      else => continue
+    }
+
+    if situations(life, offer).all(it => met.has(it)) { continue }
+    for it in situations(life, offer) { met.add(it) }
+    tab = open_life(life)
+    tab.click("Hint for {if is_for_trick { words.title(wanted) } else { habit.title }}")
+    expect_fair_warning(tab)
+    tab.close()
+  }
+
+  // That's five fates, at three times.
+  expect met.size == 15
 }
