@@ -45,6 +45,9 @@ The pet is saved in your browser. "How it works" lists the keys, and can start a
 - **Warnings.** A press makes the pet forget a trick if it knows it beforehand, and doesn't after that
   turn, or after the thunder that the press sets off. Each offer shows which tricks it would make the
   pet forget, and at night that's for tomorrow's first turn. The page says when one is forgotten.
+- **Hints,** for a trick or a sticker, don't steer round your counts. If one asks for a press that
+  would leave any count lower, for whatever reason and thunder included, it names just those tricks,
+  each with its count before and after.
 
 Tricks, counts and ribbons are saved with the pet, and other tabs follow them. A new pet has none,
 and nor has one that was saved before there were tricks.
@@ -52,6 +55,7 @@ and nor has one that was saved before there were tricks.
 These must always hold:
 
 - A press makes the pet forget exactly the tricks that its button warned of.
+- No hint asks for a press that would lower a count without naming that trick.
 - No ribbon is ever lost or lowered, short of starting a new pet.
 - Tricks never change what the pet does, or what's on its tape.
 
@@ -192,7 +196,8 @@ were checked by eye.
 - If some tape is protected, and twenty more hints wouldn't teach the habit, the hint is to
   unprotect some.
 - A trick gets a hint only if forty more would teach it. Otherwise the page says that none would get
-  there, and asks for room if any tape is protected. The hints stop short of offering a known cue.
+  there, and asks for room if any tape is protected. Once the pet knows the trick, its hints don't go
+  on to ask for its cue. But any hint may ask for another trick's cue, and then says what that costs.
 - An offer names each trick that it would lose by the square of its cue, and in full to a screen
   reader. If another tab has changed that warning unheard, the press is refused once.
 - While a turn is acted out, the card and the warnings already show where it ends, as the forecasts

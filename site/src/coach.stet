@@ -43,9 +43,14 @@ pub fn points_at_offer(activity: Activity) -> Bool {
   }
 }
 
+// Every hint that asks for a press does so here, with what it would cost.
 fn press(activity: Activity) -> Text {
-  button = words.offer(activity)
-  if pet.life.is_night() { "Wake {pet.name}, and press {button}" } else { "Press {button}" }
+  verb = if pet.life.is_night() { "Wake {pet.name}, and press" } else { "Press" }
+  request = "{verb} {words.offer(activity)}."
+  costs = hint.setbacks(pet.life, activity)
+    .map(it => { "of {words.titles([it.trick])} from {it.from} to {it.to}" })
+
+  if costs.is_empty() { request } else { "{request} That lowers the count {costs.join(", and ")}." }
 }
 
 fn instruction(wanted: Goal) -> Text {
@@ -53,13 +58,13 @@ fn instruction(wanted: Goal) -> Text {
   match @current {
     none => "Watch what {pet.name} does…"
     some(:ready) => match wanted {
-      :sticker(habit) => "The tape is ready. {press(habit.steps[0])}."
+      :sticker(habit) => "The tape is ready. {press(habit.steps[0])}"
       // Offering the cue would only end the count.
       :trick(_) => "{pet.name} knows it. Now keep it on the tape, and watch the warnings."
     }
     some(:splice(moved, after)) =>
       "Splice {words.label(moments[moved])} in after {words.label(moments[after])}."
-    some(:record(activity)) => "The tape needs a fresh {activity.name}. {press(activity)}."
+    some(:record(activity)) => "The tape needs a fresh {activity.name}. {press(activity)}"
     some(:unprotect) if wanted is :trick(_) =>
       "No hint would get there with this much tape protected. Unprotect some first."
     some(:unprotect) => "Unprotect some tape first, so that there's room to record."

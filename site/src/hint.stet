@@ -20,6 +20,9 @@ pub type Hint =
   | unprotect
   | stuck
 
+// A count that a press would lower.
+pub data Setback { trick: Trick, from: Int, to: Int }
+
 // How many of the wanted steps would happen in a row, if the owner offered the first one now.
 fn progress(tape: Tape, wanted: [Activity]) -> Int {
   steps = turn.play_out(tape, wanted[0])
@@ -97,4 +100,18 @@ pub fn trick_hint(life: Life, trick: Trick) -> Hint {
   for activity in trick.answer { wanted.push(activity) }
   if gets_ready(life, wanted, trick_moves_ahead) { return next_move(life.tape, wanted) }
   if life.tape.moments.any(memory => memory.is_protected) { :unprotect } else { :stuck }
+}
+
+// Tries the press on a copy, so that no reason for a count to fall is left out. At night, that's
+// tomorrow's first press.
+pub fn setbacks(life: Life, offer: Activity) -> List<Setback> {
+  var trial = copy life, found = List<Setback>()
+  trial.wake()
+  _ = trial.play(offer)
+  for i, line in life.card.lines {
+    to = trial.card.lines[i].count
+    if to < line.count { found.push(Setback { trick: line.trick, from: line.count, to }) }
+  }
+
+  found
 }
