@@ -1,5 +1,7 @@
 import test_tabs { BrowserTab, css, open_blank_tab, wait }
-import ./reading { cells, open_page, open_with, strip }
+import ./life { Life }
+import ./reading { cells, open_page, open_phone, open_with, saved_life, strip }
+import ./teaching
 
 with test_tabs
 
@@ -60,4 +62,40 @@ test "a finger can wind, and a touch that's interrupted lets go of the pencil" {
   expect cells(tab, ":has(.head)") == [21] and tab.count(css(".held")) == 1
   tab.cancel_touch()
   expect tab.count(css(".held")) == 0
+}
+
+// A point of `.pencil` that's so many pixels from the axle, at an angle clockwise from the right.
+fn from_axle(tab: BrowserTab, degrees: F64, along: F64, across: F64 = 0.0) -> (F64, F64) {
+  radius = tab.bounding_box(css(".pencil")).width / 2.0
+  (sin, cos) = ((degrees * pi / 180.0).sin(), (degrees * pi / 180.0).cos())
+  (radius + along * cos - across * sin, radius + along * sin + across * cos)
+}
+
+fn land(tab: BrowserTab, point: (F64, F64)) { tab.finger_down(css(".pencil"), point.0, point.1) }
+
+fn slide(tab: BrowserTab, point: (F64, F64)) { tab.finger_move(css(".pencil"), point.0, point.1) }
+
+fn top_of_page(tab: BrowserTab) -> F64 { tab.bounding_box(css("h1")).y }
+
+test "a swipe beside the pencil scrolls and keeps Take back, and a finger on the pencil winds" {
+  set_time_limit(120s)
+  var life = teaching.taught()
+  teaching.offer(edit life, "mm")
+  tab = open_phone(life)
+  teaching.press(tab, ["Sing"])
+  wait(2s)
+  top = top_of_page(tab)
+  land(tab, from_axle(tab, 0.0, -25.0, across: 30.0))
+  slide(tab, from_axle(tab, 0.0, -25.0, across: -120.0))
+  tab.finger_up()
+  expect cells(tab, ":has(.head)") == [33] and top_of_page(tab) < top - 100.0
+  tab.tap("Take back")
+  expect saved_life(tab) == life and tab.is_visible("Took back “Sing”.")
+
+  // The head is back at 30, where the pencil points down and to the left.
+  wait(2s)
+  land(tab, from_axle(tab, 140.0, 29.0))
+  for degrees in [110.0, 80.0, 50.0] { slide(tab, from_axle(tab, degrees, 29.0)) }
+  tab.finger_up()
+  expect cells(tab, ":has(.head)") == [27]
 }
