@@ -16,6 +16,9 @@ It's written in Stet, whose pages are experimental. It has been tried only in Ch
   Each button shows what would follow. Four turns make a day, and the tape holds three days.
 - **Take back** your last press, if you didn't mean it.
 - **Wind** by turning the pencil, to choose what's recorded over. Red stripes mark what's next to go.
+  A finger has to land on the drawn pencil, or within about 20px of it. A touch that lands anywhere
+  else on the cassette scrolls, and never winds. But a swipe that lands on the pencil winds, even if
+  it was meant to scroll. A mouse can take hold anywhere in the pencil's circle.
 - **Splice** by dragging along the unrolled tape. Or pick a moment, or both ends of a stretch, press
   Splice and pick its new place.
 - **Protect** a stretch, and recording passes it by.
@@ -192,6 +195,7 @@ were checked by eye.
 - A protected stretch can be spliced, or spliced into, and its moments stay protected. If the whole
   tape is protected, nothing is recorded.
 - Undo takes back edits since the last turn, and never a turn or another tab's work.
+- A stylus takes hold of the pencil as a finger does, since it scrolls as one does.
 - A double click or a held key counts once on Protect and Splice.
 - If some tape is protected, and twenty more hints wouldn't teach the habit, the hint is to
   unprotect some.

@@ -57,9 +57,8 @@ test "a finger can wind, and a touch that's interrupted lets go of the pencil" {
   tab = open_blank_tab()
   tab.add_touch_screen()
   tab.visit("/")
-  radius = tab.bounding_box(css(".pencil")).width / 2.0
-  tab.finger_down(css(".pencil"), radius, radius * 0.3)
-  tab.finger_move(css(".pencil"), radius * 0.3, radius)
+  land(tab, from_axle(tab, -40.0, 70.0))
+  slide(tab, from_axle(tab, -130.0, 70.0))
   expect cells(tab, ":has(.head)") == [21] and tab.count(css(".held")) == 1
   tab.cancel_touch()
   expect tab.count(css(".held")) == 0
