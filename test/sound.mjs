@@ -74,3 +74,36 @@ test("after winding in silence, the meal's note sounds alone, and as loud as eve
   assert.ok(Math.abs(heard - usual) < 0.02, `it peaked at ${heard}, and one note at ${usual}`);
   assert.equal(await page.run(() => notes[0]), meal);
 });
+
+// Stops the sound as an incoming call would, and ignores the page's pleas until `hangUp()`.
+async function interrupt() {
+  const { context } = meter, resume = context.resume.bind(context);
+  await context.suspend();
+  const ended = new Promise((resolve) => window.hangUp = () => resume().then(resolve));
+  context.resume = () => ended.then(resume);
+}
+
+const sources = {
+  "a turn": async (page) => { for (const it of ["Sing", "Skip"]) await page.tap(it) },
+  "the pencil": (page) => wind(page, 1.5),
+  "Wind on": async (page) => { for (const _ of [1, 2, 3, 4, 5, 6, 7, 8]) await page.tap("Wind on") },
+  "Play the tape": async (page) => {
+    await page.tap("Play the tape");
+    await sleep(1000);
+    await page.tap("Stop");
+  },
+};
+
+for (const [source, makeNotes] of Object.entries(sources)) {
+  test(`the notes of ${source} sound when they're due, or never`, async (t) => {
+    const page = await openPhone(t);
+    await page.tap("h1");
+    await wind(page, 2);
+    await sleep(2000);
+    await page.run(interrupt);
+    await makeNotes(page);
+    await sleep(1000);
+    assert.equal(await peak(page, () => page.run(() => hangUp())), 0);
+    assert.ok(await peak(page, () => makeNotes(page)) > 0.1, "they're heard once sound is allowed again");
+  });
+}
