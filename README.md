@@ -195,6 +195,8 @@ were checked by eye.
 - A protected stretch can be spliced, or spliced into, and its moments stay protected. If the whole
   tape is protected, nothing is recorded.
 - Undo takes back edits since the last turn, and never a turn or another tab's work.
+- A note sounds when it's due, or never. One that the browser holds back for more than 0.3s is dropped,
+  so winding before a visit's first tap is silent.
 - A stylus takes hold of the pencil as a finger does, since it scrolls as one does.
 - A double click or a held key counts once on Protect and Splice.
 - If some tape is protected, and twenty more hints wouldn't teach the habit, the hint is to

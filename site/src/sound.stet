@@ -10,6 +10,9 @@ pub live is_muted = @muted.value
 // A browser allows sound only after a click or a key press, so this is made for the first note.
 var audio: AudioContext? = none
 
+// How long a note may wait for the speakers to start.
+const longest_wait = 300ms
+
 // In hertz. The scale is pentatonic, so that any splice is in tune, and only a fright is outside
 // it.
 table pitch(activity: Activity) -> F64? {
@@ -26,11 +29,21 @@ table pitch(activity: Activity) -> F64? {
 
 pub fn toggle() { @muted.set(not @is_muted) }
 
-pub fn play_note(activity: Activity) {
+// While a browser holds sound back, its clock stands still, and every note that it was given would
+// sound at once when it went on. So only the latest note waits, and not for long.
+pub action play_note(activity: Activity) {
+  restart if running
+
   frequency = pitch(activity) else return
   if @is_muted { return }
   if @audio is none and window.supports("AudioContext") { @audio = AudioContext() }
   context = @audio else return
+  if context.state != :running {
+    due = Clock.monotonic()
+    await context.resume() catch _ { return }
+    if Clock.monotonic() - due > longest_wait { return }
+  }
+
   now = context.current_time
 
   // The note slides up to its pitch, like a tape that's coming up to speed.
