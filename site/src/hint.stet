@@ -110,7 +110,9 @@ pub fn setbacks(life: Life, offer: Activity) -> List<Setback> {
   _ = trial.play(offer)
   for i, line in life.card.lines {
     to = trial.card.lines[i].count
-    if to < line.count { found.push(Setback { trick: line.trick, from: line.count, to }) }
+    if to < line.count {
+      found.push(Setback { trick: line.trick, from: line.count, to })
+    }
   }
 
   found
