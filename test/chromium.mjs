@@ -110,9 +110,24 @@ class Page {
     return this.send("Input.dispatchTouchEvent", { type, touchPoints: point ? [point] : [], timestamp });
   }
 
+  // A time is in seconds. It's what the browser and the page go by, however slow the machine is.
+  async tapAt(point, time = Date.now() / 1000) {
+    await this.touch("touchStart", point, time);
+    await this.touch("touchEnd", null, time + 0.03);
+  }
+
   async tap(target) {
-    const point = await this.middleOf(target), now = Date.now() / 1000;
-    await this.touch("touchStart", point, now);
-    await this.touch("touchEnd", null, now + 0.03);
+    await this.tapAt(await this.middleOf(target));
+  }
+
+  // It's the system that counts a mouse's clicks, so the test has to.
+  async clickAt(point, timestamp = Date.now() / 1000, clickCount = 1) {
+    for (const type of ["mousePressed", "mouseReleased"]) {
+      await this.send("Input.dispatchMouseEvent", { type, ...point, button: "left", clickCount, timestamp });
+    }
+  }
+
+  async click(target) {
+    await this.clickAt(await this.middleOf(target));
   }
 }
