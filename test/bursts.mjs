@@ -7,10 +7,14 @@ import { openPage, sleep } from "./chromium.mjs";
 // Each makes the press that's number `i` in a burst, counting from 0.
 const hands = {
   clicks: (page, point, time, i) => page.clickAt(point, time, i + 1),
+  "clicks that are counted in threes": (page, point, time, i) => page.clickAt(point, time, i % 3 + 1),
   taps: (page, point, time) => page.tapAt(point, time),
+  "wandering taps": (page, { x, y }, time, i) => page.tapAt({ x: x + (i % 2 ? 14 : -14), y }, time),
 };
 
 async function burst(page, hand, target, size, gap = 0.12) {
+  // Scrolling may put this button where the last one was, and the browser would go on counting.
+  await sleep(600);
   const point = await page.middleOf(target), start = Date.now() / 1000;
   for (let i = 0; i < size; i++) {
     await hands[hand](page, point, start + i * gap, i);
@@ -36,7 +40,48 @@ for (const hand of ["clicks", "taps"]) {
 
   test(`two ${hand} that are a second apart are two turns`, async (t) => {
     const page = await open(t, hand);
-    for (const _ of [1, 2]) await burst(page, hand, "Feed", 1, 1);
+    const point = await page.middleOf("Feed"), start = Date.now() / 1000;
+    for (const delay of [0, 1]) {
+      await sleep(delay * 1000);
+      await hands[hand](page, point, start + delay, 0);
+    }
+
     assert.equal((await diary(page)).length, 6);
   });
 }
+
+// How many times any tab has changed the pet.
+const changes = (page) => page.run(() => Number(localStorage["cassette-pet-changes"] ?? 0));
+
+for (const hand of Object.keys(hands)) {
+  test(`any burst of ${hand} counts once, and the next burst counts too`, async (t) => {
+    const page = await open(t, hand);
+    const once = async (target, size, gap) => {
+      const before = await changes(page);
+      await burst(page, hand, target, size, gap);
+      assert.equal(await changes(page), before + 1, `${size} on ${target}`);
+    };
+
+    await once("Sing", 2, 0.25);
+    await once("Sing", 5, 0.08);
+    await once("Leave be", 10, 0.12);
+
+    await burst(page, hand, "#moment-0", 1);
+    await once(".tools button:nth-child(2)", 4);
+    await burst(page, hand, "Splice", 4);
+    assert.equal(await page.run(() => document.querySelectorAll(".cut").length), 1);
+
+    await once("Add trick", 4);
+    assert.equal(await page.run(() => document.querySelector(".refusal").textContent), "");
+  });
+}
+
+test("quick taps on different buttons all count", async (t) => {
+  const page = await open(t, "taps");
+  const start = Date.now() / 1000;
+  for (const [i, target] of ["Feed", "Take back", "Feed", "Sing"].entries()) {
+    await page.tapAt(await page.middleOf(target), start + i * 0.1);
+  }
+
+  assert.equal((await diary(page)).length, 6);
+});
