@@ -198,7 +198,9 @@ were checked by eye.
 - A note sounds when it's due, or never. One that the browser holds back for more than 0.3s is dropped,
   so winding before a visit's first tap is silent.
 - A stylus takes hold of the pencil as a finger does, since it scrolls as one does.
-- A double click or a held key counts once on Protect and Splice.
+- A burst of clicks or taps, however long, counts once on an offer, Protect, Splice, Add trick and Show
+  on tape. It begins with a double click, or with two taps in half a second, and ends with a pause of
+  half a second or a press of something else. A held key counts once on Protect and Splice.
 - If some tape is protected, and twenty more hints wouldn't teach the habit, the hint is to
   unprotect some.
 - A trick gets a hint only if forty more would teach it. Otherwise the page says that none would get

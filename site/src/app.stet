@@ -4,6 +4,7 @@ import widgets/dialog
 import widgets/toasts
 import widgets/tooltips
 import ./album { Album }
+import ./burst
 import ./cassette { Cassette }
 import ./diary { Diary, Narration }
 import ./guide { Guide }
@@ -25,7 +26,12 @@ claim before pet.start_over() { dialog.confirm returned true }
 var is_guide_open = false
 
 view Page() {
-  <div class="desk" class.dark={room.is_dark} on.keydown={keys.press(event)}>
+  <div
+    class="desk"
+    class.dark={room.is_dark}
+    on.keydown={keys.press(event)}
+    on.focusin={burst.end()}
+  >
     <Masthead/>
     if pet.is_unreadable {
       <p class="alert warning" role="alert">

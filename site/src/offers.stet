@@ -2,6 +2,7 @@
 // that it would make the pet forget.
 import icons { Icon }
 import ./activity { Activity }
+import ./burst
 import ./coach
 import ./mind
 import ./pet
@@ -35,8 +36,8 @@ view Offer(offer: Activity?) {
       on.focus={mind.consider(@look)}
       on.blur={mind.consider(none)}
       on.click={
-        // The second half of a double click would use up three more moments of tape.
-        if event.click_count != 2 and not pet.life.is_night() { pet.play(offer) }
+        // Each further click of a burst would use up three more moments of tape.
+        if burst.is_first(event) and not pet.life.is_night() { pet.play(offer) }
       }
     >
       <span class="verb">

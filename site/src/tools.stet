@@ -1,6 +1,7 @@
 // The workbench, with the unrolled tape and the tools that change it.
 import icons { Icon }
 import ./bench
+import ./burst
 import ./coach { Coach }
 import ./pet
 import ./strip { Legend, Strip }
@@ -23,9 +24,7 @@ pub view Workbench() {
   </section>
 }
 
-// The rest of a double click would take back what a toggle has just done.
-fn is_first(click: PointerEvent) -> Bool { click.click_count <= 1 }
-
+// The rest of a burst of clicks would take back what a toggle has just done.
 view Tools() {
   live has_nothing = bench.selection is none
 
@@ -33,11 +32,14 @@ view Tools() {
     <button
       disabled={@has_nothing}
       aria-pressed={bench.is_cut}
-      on.click={if is_first(event) { bench.toggle_cut() }}
+      on.click={if burst.is_first(event) { bench.toggle_cut() }}
     >
       <Icon name={icons.scissors}/>"Splice"
     </button>
-    <button disabled={@has_nothing} on.click={if is_first(event) { bench.toggle_protection() }}>
+    <button
+      disabled={@has_nothing}
+      on.click={if burst.is_first(event) { bench.toggle_protection() }}
+    >
       if bench.is_selection_protected {
         <Icon name={icons.lock_open}/>"Unprotect"
       } else {

@@ -1,6 +1,7 @@
 // The card on which the owner chooses tricks, and sees how they're coming along.
 import icons { Icon }
 import ./activity { Activity }
+import ./burst
 import ./card { Line, Metal, Refusal }
 import ./coach
 import ./mind
@@ -60,7 +61,7 @@ view Lesson(line: Line) {
         class="ghost small"
         aria-label="Show on tape: {@title}"
         aria-pressed={mind.traced == line.trick}
-        on.click={if event.click_count <= 1 { mind.toggle_trace(line.trick) }}
+        on.click={if burst.is_first(event) { mind.toggle_trace(line.trick) }}
       >
         <Icon name={icons.search}/>"Show on tape"
       </button>
@@ -154,8 +155,8 @@ view NewTrick() {
       "And then"
       <select value={edit @second}><option value="">"anything"</option><Deeds/></select>
     </label>
-    // The second half of a double click would be refused, for having the same cue.
-    <button on.click={if event.click_count <= 1 { add() }}>
+    // The rest of a burst of clicks would be refused, for having the same cue.
+    <button on.click={if burst.is_first(event) { add() }}>
       <Icon name={icons.plus}/>"Add trick"
     </button>
     <p class="refusal danger" role="alert">
