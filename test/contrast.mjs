@@ -56,3 +56,52 @@ for (const scheme of ["light", "dark"]) {
     assert.deepEqual([await key("risk"), await key("run")], ["stripes", "bar"]);
   });
 }
+
+// Each of these marks the cell that it's given, as the page would.
+const marks = {
+  "no mark": () => {},
+  "next to go": (cell) => cell.classList.add("at-risk"),
+  "the match": (cell) => cell.classList.add("matched-run"),
+  "what came next": (cell) => cell.classList.add("sequel"),
+  "a splice after it": (cell) => cell.classList.add("aimed-after"),
+  "a splice before it": (cell) => cell.classList.add("aimed-before"),
+  "a hint": (cell) => cell.querySelector("button").classList.add("hinted"),
+  "the focus": (cell) => cell.querySelector("button").focus({ focusVisible: true }),
+  "the selection": (cell) => { cell.querySelector("button").ariaPressed = "true" },
+  "a join": (cell) => cell.append(document.querySelector(".cell .join")),
+};
+
+// An element or a pseudo-element that holds nothing is there only to be seen. This lists those that
+// have neither a border nor a fill, since forced colors take most fills away.
+function blanks() {
+  const paper = getComputedStyle(document.querySelector("#workbench")).backgroundColor;
+  return [...document.querySelectorAll(".strip *, .legend *")].flatMap((element) =>
+    ["", "::before", "::after"].filter((part) => {
+      const style = getComputedStyle(element, part);
+      const isEmpty = part ? style.content === '""' : element.matches("span:empty");
+      const isClear = style.backgroundColor === paper || /^rgba.*, 0\)$/.test(style.backgroundColor);
+      return isEmpty && isClear && style.backgroundImage === "none" && style.borderTopStyle === "none";
+    }).map((part) => element.className + part)
+  );
+}
+
+for (const scheme of ["light", "dark"]) {
+  test(`on ${scheme}, every mark is drawn, and no two look alike`, async (t) => {
+    const seen = [], faults = [];
+    for (const [name, mark] of Object.entries(marks)) {
+      const page = await open(t, scheme);
+      await page.run(`() => (${mark})(document.querySelector(".cell:has(#moment-9)"))`);
+      const around = (box) => ({ x: box.x - 8, y: box.y - 16, width: box.width + 16, height: box.height + 32 });
+      const pixels = await ink(page, ".cell:has(#moment-9)", around);
+      for (const [other, its] of seen) {
+        const differing = [...pixels].filter((pixel, i) => pixel !== its[i]).length;
+        if (differing < 60) faults.push(`${name} looks like ${other}`);
+      }
+
+      seen.push([name, pixels]);
+      if (name === "no mark") faults.push(...new Set(await page.run(blanks)));
+    }
+
+    assert.deepEqual(faults, []);
+  });
+}
