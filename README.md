@@ -197,6 +197,9 @@ were checked by eye.
 - Undo takes back edits since the last turn, and never a turn or another tab's work.
 - A note sounds when it's due, or never. One that the browser holds back for more than 0.3s is dropped,
   so winding before a visit's first tap is silent.
+- In a high-contrast theme, the tape's marks take the theme's colors, and differ by shape: stripes
+  above what's next to go, an arrow below the match, an upright bar where a splice would land, and
+  dots round what a hint points to.
 - A stylus takes hold of the pencil as a finger does, since it scrolls as one does.
 - A burst of clicks or taps, however long, counts once on an offer, Protect, Splice, Add trick and Show
   on tape. It begins with a double click, or with two taps in half a second, and ends with a pause of

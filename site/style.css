@@ -58,6 +58,12 @@ main { display: grid; grid-template-columns: minmax(0, 1.3fr) minmax(0, 1fr); ga
 .desk .hinted { outline: 3.5px solid var(--hint); outline-offset: 0; z-index: 1; position: relative }
 .desk .hinted:focus-visible { outline-color: var(--foreground) }
 
+/* With forced colors, a plain outline would look like the focus. */
+@media (forced-colors: active) {
+  .desk .hinted { outline: 5px dotted LinkText }
+  .desk .hinted:focus-visible { outline: 6px double CanvasText }
+}
+
 @media (prefers-reduced-motion: no-preference) { .hinted { animation: beckon 0.8s ease-in-out 6 alternate } }
 @keyframes beckon { to { outline-offset: 3px } }
 

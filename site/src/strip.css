@@ -104,5 +104,15 @@
 .key.run { width: 12px; height: 5px; margin-right: 14px; background: var(--match) }
 .key.run::after { inset: -4px -14px auto 100% }
 
+/* A high-contrast theme would wipe out a mark that's only a background, so these take its colors. */
+@media (forced-colors: active) {
+  .strip, .legend { --record: CanvasText; --match: Highlight }
+  .cell::before, .cell::after, .head, .caret, .key { forced-color-adjust: none }
+  .caret { border-color: Canvas; background: Highlight; box-shadow: 0 0 0 1px Highlight }
+
+  /* The flag isn't red here, so it can't stand in for the stripes that it would cover. */
+  .head { top: -20px; padding-top: 1px; color: Canvas; background: CanvasText; line-height: 9px }
+}
+
 @media (max-width: 1100px) { .strip { grid-template-columns: repeat(18, minmax(0, 1fr)) } }
 @media (max-width: 600px) { .strip { grid-template-columns: repeat(12, minmax(0, 1fr)) } }
