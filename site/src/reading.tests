@@ -21,10 +21,12 @@ pub fn open_life(life: Life) -> BrowserTab { open_in(open_blank_tab(), life) }
 // On a phone, the unrolled tape is three rows of twelve.
 pub fn open_phone_with(letters: Str) -> BrowserTab { open_phone(Life.with_tape(tape_of(letters))) }
 
-pub fn open_phone(life: Life) -> BrowserTab {
+pub fn open_phone(life: Life) -> BrowserTab { open_window(life, 390, has_touch: true) }
+
+pub fn open_window(life: Life, width: Int, has_touch: Bool) -> BrowserTab {
   tab = open_blank_tab()
-  tab.add_touch_screen()
-  tab.resize(390, 800)
+  if has_touch { tab.add_touch_screen() }
+  tab.resize(width, 800)
   open_in(tab, life)
 }
 
