@@ -2,7 +2,9 @@
 import test_tabs { BoundingBox, BrowserTab, css, wait }
 import ./life { Life }
 import ./reading { open_window }
+import ./tape { Stretch }
 import ./teaching { warnings, with_tricks }
+import ./spelling
 
 with test_tabs
 
@@ -22,7 +24,7 @@ fn is_inside(inner: BoundingBox, outer: BoundingBox) -> Bool {
 
 fn expect_fit(tab: BrowserTab) {
   expect not tab.overflows_horizontally(css("html"))
-  expect not tab.overflows_horizontally(css("button, .panel, .panel > div, .album li, .lines > li"))
+  expect not tab.overflows_horizontally(css("button, .panel, .panel > :not(.strip), .album li"))
   offers = tab.bounding_boxes(css(".offer"))
   for part in tab.bounding_boxes(css(".verb, .habit, .band, .band > *")) {
     expect offers.any(offer => is_inside(part, offer))
@@ -40,5 +42,54 @@ test "on the narrowest phones, everything fits as a warning of three tricks come
     wait(500ms)
     expect places_of_offers(tab) == places
     expect_fit(tab)
+  }
+}
+
+// These are the narrowest of each layout, and 800 and 880, where the header only just wraps.
+const widths = [320, 360, 420, 481, 800, 880, 901, 1101]
+
+// Goes through the widths, and returns where the offers were at each.
+fn survey(tab: BrowserTab) -> List<List<BoundingBox>> {
+  widths.map(width => {
+    tab.resize(width, 800)
+    expect_fit(tab)
+    if tab.is_visible(css(".take-back p")) {
+      expect is_inside(tab.bounding_box(css(".take-back p")), tab.bounding_box(css(".take-back")))
+    }
+
+    places_of_offers(tab)
+  })
+}
+
+test "at every width, the wordiest page fits, and nothing that's done on it moves an offer" {
+  set_time_limit(300s)
+
+  // Its next Play ball wins a ribbon and a sticker, and brings on the night.
+  var life =
+    with_tricks(Life.with_tape(spelling.tape_of("ggbmcnsdmcnsdmcnsdmcnsdc")), ["gb", "mc", "sd"])
+  life.name = "W".repeat(14)
+  life.edit_tape(:splice(Stretch { first: 0, last: 0 }, 3))
+  teaching.protect(edit life, 0, 3)
+  teaching.offer(edit life, "mmmmmm")
+  tab = open_window(life, 320, each(true, false))
+  places = survey(tab)
+  for target in ["Play ball", "Skip", "Take back", "Play the tape", "Stop"] {
+    tab.press_in(target, "enter")
+    expect survey(tab) == places
+    if target == "Take back" {
+      expect tab.has_text(css(".take-back"), "ribbons and stickers")
+    }
+  }
+
+  for target in ["Say boo", "Cuddle"] {
+    tab.focus(target)
+    expect survey(tab) == places
+  }
+
+  tab.resize(320, 800)
+  for target in ["How it works", "Start a new pet"] {
+    tab.press_in(target, "enter")
+    expect not tab.overflows_horizontally(css("dialog"))
+    for box in tab.bounding_boxes(css("dialog")) { expect 0.0 <= box.x <= 320.0 - box.width }
   }
 }
