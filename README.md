@@ -200,6 +200,8 @@ were checked by eye.
 - In a high-contrast theme, the tape's marks take the theme's colors, and differ by shape: stripes
   above what's next to go, an arrow below the match, an upright bar where a splice would land, and
   dots round what a hint points to.
+- The page fits any window from 320px wide, at the default font size. Once there's a trick, every
+  offer keeps room for a warning, so the offers stay still.
 - A stylus takes hold of the pencil as a finger does, since it scrolls as one does.
 - A burst of clicks or taps, however long, counts once on an offer, Protect, Splice, Add trick and Show
   on tape. It begins with a double click, or with two taps in half a second, and ends with a pause of

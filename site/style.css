@@ -36,6 +36,9 @@
 .desk > header p { color: var(--muted-foreground) }
 .controls { display: flex; align-self: center; gap: 2px; margin-left: auto }
 
+/* A label that changes stays as wide as its widest, so that its row wraps the same way for both. */
+[data-widest]::after { content: attr(data-widest); display: block; height: 0; visibility: hidden }
+
 main { display: grid; grid-template-columns: minmax(0, 1.3fr) minmax(0, 1fr); gap: 16px 20px }
 
 .panel {
@@ -51,7 +54,7 @@ main { display: grid; grid-template-columns: minmax(0, 1.3fr) minmax(0, 1fr); ga
 
 :is(.desk > header, .panel) :is(h1, h2, h3, p) { margin: 0 }
 /* A sentence may have a long name in it. */
-.panel p { overflow-wrap: anywhere }
+.panel p, dialog { overflow-wrap: anywhere }
 .panel h2 { font-size: 1.15rem; font-weight: 800 }
 .care { justify-content: space-between }
 
@@ -86,4 +89,10 @@ dialog.guide { width: 36rem }
 
 @media (max-width: 900px) {
   main { grid-template-columns: minmax(0, 1fr) }
+}
+
+@media (width < 360px) {
+  .desk { padding-inline: 8px }
+  .panel { padding-inline: 10px }
+  .controls button:not(.icon) { padding-inline: 6px }
 }

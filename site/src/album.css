@@ -1,7 +1,7 @@
 .album { grid-column: 1 / -1 }
 .top { display: flex; flex-wrap: wrap; align-items: baseline; gap: 4px 16px }
 
-ul { display: grid; grid-template-columns: repeat(auto-fill, minmax(265px, 1fr)); gap: 8px; margin: 0; padding: 0 }
+ul { display: grid; grid-template-columns: repeat(auto-fill, minmax(min(265px, 100%), 1fr)); gap: 8px; margin: 0; padding: 0 }
 li { display: flex; align-items: center; gap: 10px; margin: 0; padding: 8px 10px; border: 1.5px dashed color-mix(in srgb, var(--foreground) 18%, transparent); border-radius: 12px }
 li > div { flex: 1 }
 h3 { font-size: 0.95rem; white-space: nowrap }

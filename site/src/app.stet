@@ -68,7 +68,7 @@ view Masthead() {
         on.click={if pet.replay.running { pet.skip_acting() } else { pet.replay() }}
       >
         if pet.replay.running {
-          <Icon name={icons.square}/>"Stop"
+          <Icon name={icons.square}/><span data-widest="Play the tape">"Stop"</span>
         } else {
           <Icon name={icons.play}/>"Play the tape"
         }

@@ -2,9 +2,6 @@
 ol { display: flex; gap: 9px; margin: 0; padding: 0; list-style: none }
 li { display: flex; gap: 2px; margin: 0 }
 
-/* A day's heading is as wide as its night's, so that the row wraps the same way for both. */
-h2::after { content: attr(data-widest); display: block; height: 0; visibility: hidden }
-
 .narration { display: grid; grid-template-columns: minmax(0, 1fr) auto; align-items: center; min-height: 3em }
 .narration p { grid-area: 1 / 1; font-size: 1.02rem; line-height: 1.35 }
 .narration button { grid-area: 1 / 2; width: var(--button-width); margin-left: 10px; padding-inline: 0 }

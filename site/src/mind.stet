@@ -53,14 +53,14 @@ live tape_in_mind: Tape = match pet.scene {
 
 pub live best_run: Run? = recall.best_run(@tape_in_mind)
 
-live heading: Text = if @imagined is some(offer) {
-  "After a {offer.name}, it would think:"
-} else {
-  "What it's thinking:"
-}
+const no_match = "Nothing else on the tape is like its last moment, so it daydreams."
+
+fn imagining(offer: Activity) -> Text { "After a {offer.name}, it would think:" }
+
+live heading: Text = if @imagined is some(offer) { imagining(offer) } else { "What it's thinking:" }
 
 fn verdict() -> Text {
-  run = @best_run else return "Nothing else on the tape is like its last moment, so it daydreams."
+  run = @best_run else return no_match
   size = run.size.with_noun("moment", "moments")
   place = words.label(@tape_in_mind.moments[run.end])
   ties = recall.count_ties(@tape_in_mind, run)
@@ -83,7 +83,10 @@ pub view Mind() {
       <Icon name={icons.arrow_right}/>
       <Chip class="choice" activity={recall.decide(@tape_in_mind)}/>
     </div>
-    <p><strong>{@heading}</strong>" "<span class="verdict">{verdict()}</span></p>
+    <div class="words">
+      <p><strong>{@heading}</strong>" "<span class="verdict">{verdict()}</span></p>
+      <div class="spacer" data-heading={imagining(:cuddle)} data-verdict={no_match}></div>
+    </div>
   </div>
 }
 

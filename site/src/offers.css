@@ -32,10 +32,18 @@
 /* Once there's a trick, every offer has room for a warning, so that nothing moves as they come and go. */
 .forgets { position: relative; display: none; justify-self: stretch; min-height: 20px; margin: -1px -4px -7px }
 .forgets.needed { display: grid }
-.band { --swatch: 15px; display: flex; flex-wrap: wrap; align-items: center; justify-content: center; gap: 2px; border-radius: 0 0 12px 12px }
+.band { --swatch: 15px; display: flex; align-items: center; justify-content: center; gap: 2px; border-radius: 0 0 12px 12px }
 .band { color: white; background: #9d1f1c; font-size: 11px; font-weight: 700; line-height: 1 }
 @media (min-width: 420px) { .band { --swatch: 17px; gap: 3px; font-size: 12px } }
 
 /* The scissors sit on the corner of the next square, and take up no room. */
 .odd { z-index: 1; flex: none; width: 15px; height: 15px; margin: -17px -12px 0 -6px; padding: 2px }
 .odd { border-radius: 50%; color: white; background: var(--ink); stroke-width: 2.5 }
+
+@media (width < 360px) {
+  .offers { column-gap: 5px }
+  .offer { --swatch: 20px; font-size: 0.875rem }
+  .verb { gap: 3px }
+  .verb :global(svg) { width: 16px; height: 16px }
+  .band { --swatch: 14px; gap: 1px; font-size: 10.5px }
+}

@@ -5,3 +5,5 @@ p { font-size: 0.84rem; line-height: 1.15 }
 /* It's at the far side from Wake up, which would end the chance if a thumb slipped. */
 button { flex: none; background: color-mix(in srgb, var(--foreground) 11%, transparent) }
 button[aria-disabled="false"]:hover { background: color-mix(in srgb, var(--foreground) 18%, transparent) }
+
+@media (width < 360px) { p { font-size: 0.78rem } }
