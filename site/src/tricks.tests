@@ -165,3 +165,23 @@ test "typing in the card's lists doesn't set off the tape's shortcuts" {
   tab.press_in("Cue", "p")
   expect saved_life(tab).tape.moments.all(memory => not memory.is_protected)
 }
+
+test "with the whole tape protected, the card and the reasoning say that the cue can't be recorded" {
+  set_time_limit(120s)
+  tab = open_taught()
+  for target in [moment(0), moment(35), "Protect", "Show on tape: dance → bath"] {
+    tab.click(target)
+  }
+
+  expect tab.texts(css(".followed")) == [
+    "The dance can't be recorded, so Miso goes by the last moments that were. They match cuddle #4, nap #5. Next comes song #6.",
+  ]
+  expect tab.texts(css(".mind p")) == [
+    "A dance can't be recorded. The pet goes by the last moments that were. The longest match is 2 moments, ending at nap #5.",
+  ]
+  expect cells(tab, ".matched-run") == [3, 4] and cells(tab, ".sequel") == [5]
+  expect tab.count(css(".habit .swatch")) == 19 and tab.count(css(".habit .is-song")) == 19
+  tab.click("Undo")
+  expect tab.texts(css(".followed")) == ["The cue would match dance #19. Next comes bath #16."]
+  expect tab.texts(css(".mind strong")) == ["After a dance, it would think:"]
+}
