@@ -1,5 +1,8 @@
 import test_tabs { BrowserTab, css, role, wait }
-import ./reading { cells, chips, moment, open_page, open_with, saved_life }
+import ./life { Life }
+import ./reading { cells, chips, moment, open_life, open_page, open_with, saved_life }
+import ./teaching
+import ./spelling
 
 with test_tabs
 
@@ -134,4 +137,29 @@ test "a double click on Skip doesn't skip the night too" {
   for _ in 0..4 { tab.click("Feed") }
   tab.double_click("Skip")
   expect tab.is_visible("Night 1")
+}
+
+test "however little is free, an offer is explained as recorded just when pressing it records it" {
+  set_time_limit(120s)
+  (letters, free) = (each("", "mgn", "dsbmcnfg".repeat(4)), each(0, 1, 3))
+  var life = teaching.with_tricks(Life.with_tape(spelling.tape_of(letters)), ["db", "nn", "fc"])
+  teaching.protect(edit life, free, 35)
+  tab = open_life(life)
+  cards = tab.texts(css(".followed"))
+  for i, line in life.card.lines {
+    cue = line.trick.cue
+    tab.focus(words.offer(cue))
+    (reasoning, lately) = (tab.texts(css(".mind p"))[0], chips(tab, ".lately"))
+    tab.press("enter")
+    is_recorded = saved_life(tab).tape != life.tape
+    for told in [cards[i], reasoning] {
+      expect told.contains("{cue.name} can't be recorded") == not is_recorded
+      expect told.contains("goes by the last moments that were") == not is_recorded
+    }
+
+    expect cards[i].starts_with("The cue would") == is_recorded
+    expect reasoning.starts_with("After a {cue.name}") == is_recorded
+    expect lately.ends_with(cue.name) or not is_recorded
+    tab.press_in("Take back", "enter")
+  }
 }
