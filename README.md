@@ -193,7 +193,8 @@ were checked by eye.
   Thunder takes the last turn of days 2, 5, 8 and so on.
 - The tape can be edited at any time, though night is the pause that's meant for it.
 - A protected stretch can be spliced, or spliced into, and its moments stay protected. If the whole
-  tape is protected, nothing is recorded.
+  tape is protected, nothing is recorded. The card and the pet's reasoning then say that an offer
+  can't be recorded, so the pet goes by the last moments that were.
 - Undo takes back edits since the last turn, and never a turn or another tab's work.
 - A note sounds when it's due, or never. One that the browser holds back for more than 0.3s is dropped,
   so winding before a visit's first tap is silent.

@@ -1,7 +1,7 @@
 // The page fits any window from 320px up, and its offers stay still.
 import test_tabs { BoundingBox, BrowserTab, css, wait }
 import ./life { Life }
-import ./reading { open_window }
+import ./reading { moment, open_window }
 import ./tape { Stretch }
 import ./teaching { warnings, with_tricks }
 import ./spelling
@@ -85,6 +85,10 @@ test "at every width, the wordiest page fits, and nothing that's done on it move
     tab.focus(target)
     expect survey(tab) == places
   }
+
+  for target in [moment(0), moment(35), "Protect"] { tab.press_in(target, "enter") }
+  tab.focus("Cuddle")
+  expect tab.has_text(css(".mind"), "can't be recorded") and survey(tab) == places
 
   tab.resize(320, 800)
   for target in ["How it works", "Start a new pet"] {

@@ -54,10 +54,17 @@ live tape_in_mind: Tape = match pet.scene {
 pub live best_run: Run? = recall.best_run(@tape_in_mind)
 
 const no_match = "Nothing else on the tape is like its last moment, so it daydreams."
+const fallback = "The pet goes by the last moments that were."
 
-fn imagining(offer: Activity) -> Text { "After a {offer.name}, it would think:" }
+live has_room = pet.life.tape.next_free() is not none
 
-live heading: Text = if @imagined is some(offer) { imagining(offer) } else { "What it's thinking:" }
+fn unrecorded(offer: Activity) -> Text { "A {offer.name} can't be recorded." }
+
+live heading: Text = match @imagined {
+  some(offer) if @has_room => "After a {offer.name}, it would think:"
+  some(offer) => unrecorded(offer)
+  none => "What it's thinking:"
+}
 
 fn verdict() -> Text {
   run = @best_run else return no_match
@@ -84,8 +91,16 @@ pub view Mind() {
       <Chip class="choice" activity={recall.decide(@tape_in_mind)}/>
     </div>
     <div class="words">
-      <p><strong>{@heading}</strong>" "<span class="verdict">{verdict()}</span></p>
-      <div class="spacer" data-heading={imagining(:cuddle)} data-verdict={no_match}></div>
+      <p>
+        <strong>{@heading}</strong>" "
+        if @imagined is not none and not @has_room { "{fallback} " }
+        <span class="verdict">{verdict()}</span>
+      </p>
+      <div
+        class="spacer"
+        data-heading={unrecorded(:cuddle)}
+        data-verdict="{fallback} {no_match}"
+      ></div>
     </div>
   </div>
 }

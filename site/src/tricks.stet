@@ -104,7 +104,9 @@ fn followed(cue: Activity) -> Text {
 
   // The cue is recorded first, perhaps over the very moment that it would have matched.
   replaced = cued.place.map(place => pet.life.tape.moments[place])
-  start = if replaced is some(memory) and memory.activity == cue {
+  start = if cued.place is none {
+    "The {cue.name} can't be recorded, so {pet.name} goes by the last moments that were. They match"
+  } else if replaced is some(memory) and memory.activity == cue {
     "The cue would record over {words.label(memory)}, and match"
   } else {
     "The cue would match"
