@@ -4,9 +4,9 @@ A small creature lives in a cassette, and its whole memory is a loop of 36 momen
 to do, it finds the run of tape that's most like its last few moments, and repeats what came next.
 Change the tape, and you change the pet.
 
-    stet run --watch    # serves it at http://127.0.0.1:8080
-    stet test           # needs Node 22.15 or later, and Chromium
-    stet release        # writes the site to site/dist
+    stet run --watch       # serves it at http://127.0.0.1:8080
+    stet test --scripts    # needs Node 22.15 or later, and Chromium
+    stet release           # writes the site to site/dist
 
 It's written in Stet, whose pages are experimental. It has been tried only in Chromium.
 
@@ -162,9 +162,17 @@ hats, opening an older save, and the news of ribbons and forgotten tricks. One t
 random edits and turns on the page, and compares the tape, the stripes and the card with a plain model
 (model.tests) after each. Another compares counts, ribbons and warnings with it over 800 presses,
 and a third takes presses back in both. A fourth clicks about at random, and watches for lost moments.
-That Take back leaves the offers still is tested at five widths. No test listens to the sound, or uses
-a real screen reader. That padlocks are drawn over selected moments, and how the offers look at night,
-were checked by eye.
+
+- What a hint says of the counts is compared with what its press then does, for each reason that a
+  count can fall, by day, at night and before a storm.
+- A finger is landed just within and just beyond the pencil's reach, at four angles and widths.
+- That the page fits and the offers stay still is tested in each layout, from 320px to 1101px. A
+  phone's own fonts may be wider than those that were tried.
+- The scripts in test/ drive Chromium themselves. They measure the sound, make bursts of clicks and
+  taps, and look at the tape's pixels with forced colors.
+
+Touch and forced colors are emulated. No test uses a stylus, a real phone or a real screen reader.
+That padlocks are drawn over selected moments, and how the offers look at night, were checked by eye.
 
 ## Decided by the owner
 
@@ -225,14 +233,14 @@ were checked by eye.
 
 ## The code
 
-It's all in site/src.
+It's all in site/src, apart from the test scripts.
 
 | Files | What they have |
 |-|-|
 | tape, recall, turn, life, trick, card | The rules, with their claims |
 | stripes, proofs/tape, again | The proofs about the red stripes, and about making a press again |
 | activity, habit, hint, temperament, belt | Other types and plain functions |
-| pet, news, bench | The saved pet, the acting out of a turn, what it did to the tricks, and the selection |
+| pet, news, bench, burst | The saved pet, the acting out of a turn, what it did to the tricks, the selection, and quick clicks |
 | cassette, room, creature, props, hats, pencil, sound | The picture and the notes |
 | app, diary, mind, offers, take_back, strip, tools, coach, tricks, ribbons, album, guide, keys, words | The rest of the page |
 
