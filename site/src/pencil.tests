@@ -117,6 +117,7 @@ test "however the pencil lies, a finger within reach of it winds, and any other 
   life.edit_tape(:wind(head - 24))
   tab = open_phone(life)
   tab.resize(width, 700)
+  tab.tap("Mute")  // The test would wait for each note that the browser holds back.
   top = top_of_page(tab)
   (degrees, length, half_width) = measure_pencil(tab)
 
