@@ -219,7 +219,8 @@ That padlocks are drawn over selected moments, and how the offers look at night,
   unprotect some.
 - A trick gets a hint only if forty more would teach it. Otherwise the page says that none would get
   there, and asks for room if any tape is protected. Once the pet knows the trick, its hints don't go
-  on to ask for its cue. But any hint may ask for another trick's cue, and then says what that costs.
+  on to ask for its cue. But a hint may ask for any other known cue, or a sticker's for this one,
+  and it then names the counts that would fall.
 - An offer names each trick that it would lose by the square of its cue, and in full to a screen
   reader. If another tab has changed that warning unheard, the press is refused once.
 - While a turn is acted out, the card and the warnings already show where it ends, as the forecasts
