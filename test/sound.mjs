@@ -4,7 +4,7 @@ import assert from "node:assert/strict";
 import { test } from "node:test";
 import { openPage, sleep } from "./chromium.mjs";
 
-const meal = 330;
+const meal = 330, cuddle = 294;
 
 // Keeps each note's pitch in `notes`, and the peak of the speakers' input in `highest`.
 function listen() {
@@ -73,6 +73,19 @@ test("after winding in silence, the meal's note sounds alone, and as loud as eve
   const heard = await peak(page, () => page.tap("Feed"));
   assert.ok(Math.abs(heard - usual) < 0.02, `it peaked at ${heard}, and one note at ${usual}`);
   assert.equal(await page.run(() => notes[0]), meal);
+});
+
+test("nothing sounds while the page is muted, and the next note does once it isn't", async (t) => {
+  const page = await openPage(t, { prepare: listen });
+  for (const target of ["Mute", "Feed", "Skip", "Wind back", "Play the tape"]) await page.click(target);
+  await sleep(1000);
+  await page.click("Stop");
+  assert.deepEqual(await page.run(() => notes), []);
+
+  for (const target of ["Mute", "Wind back"]) await page.click(target);
+  await page.until(() => notes.length > 0);
+  await sleep(1000);
+  assert.deepEqual(await page.run(() => notes), [cuddle]);
 });
 
 // Stops the sound as an incoming call would, and ignores the page's pleas until `hangUp()`.

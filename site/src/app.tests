@@ -2,6 +2,7 @@ import test_tabs { BrowserTab, css, wait }
 import ./life { Life }
 import ./reading { cells, moment, open_life, open_page, open_with, saved_life, strip }
 import ./tape { Stretch }
+import ./teaching
 
 with test_tabs
 
@@ -51,6 +52,13 @@ test "the name on the label is kept" {
   tab.type("Name", "Dolby")
   tab.reload()
   expect tab.value("Name") == "Dolby"
+}
+
+test "a pet whose name is blank is called Your pet" {
+  tab = open_page()
+  tab.type("Name", "   ")
+  teaching.press(tab, ["Feed"])
+  expect tab.is_visible("Your pet is waiting for you.")
 }
 
 test "a tape full of frights makes it nervous, until one is recorded over" {

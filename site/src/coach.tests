@@ -88,6 +88,15 @@ test "a sticker's hint names just the counts that its press would lower" {
   expect counts(tab) == ["0 turns", "0 turns", "3 turns"]
 }
 
+test "at night, a hint says to wake the pet, and what tomorrow's press would cost" {
+  set_time_limit(120s)
+  tab = open_taught()
+  teaching.press(tab, ["Feed", "Feed", "Feed", "Feed"])
+  expect tab.is_visible("Night 1")
+  expect said(tab)
+    == "The tape is ready. Wake Miso, and press Dance. That lowers the count of “dance → bath” from 4 to 0."
+}
+
 fn play_turns(edit life: Life, edit dice: random.Rng, turns: Int) {
   for _ in 0..turns {
     life.wake()

@@ -163,3 +163,17 @@ test "however little is free, an offer is explained as recorded just when pressi
     tab.press_in("Take back", "enter")
   }
 }
+
+test "pointing at Leave be sets a trick's cue aside, and pointing away brings it back" {
+  tab = teaching.open_taught()
+  tab.click("Show on tape: dance → bath")
+  expect tab.texts(css(".mind strong")) == ["After a dance, it would think:"]
+  expect tab.name_of(css(".choice")) == "bath"
+  tab.hover("Leave be")
+  expect tab.texts(css(".mind p"))
+    == ["What it's thinking: The longest match is 2 moments, ending at nap #5."]
+  expect tab.name_of(css(".choice")) == "song"
+  tab.hover(css("h1"))
+  expect tab.texts(css(".mind strong")) == ["After a dance, it would think:"]
+  expect tab.name_of(css(".choice")) == "bath"
+}

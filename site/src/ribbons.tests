@@ -4,7 +4,9 @@ import ./card { Ribbon }
 import ./life { Life, read_saved }
 import ./reading { open_life, open_page }
 import ./spelling { trick_of }
-import ./teaching { add, counts, offer, open_taught, press, protect, ribbons_of, taught }
+import ./teaching {
+  add, counts, offer, open_taught, press, protect, ribbons_of, splice, states, taught,
+}
 
 with test_tabs
 
@@ -30,6 +32,17 @@ test "Dance wins nothing after three Feeds" {
   tab = open_taught()
   press(tab, ["Feed", "Feed", "Feed"])
   expect outlook(tab) == "Bronze in 1 turn."
+  press(tab, ["Dance"])
+  expect counts(tab) == ["0 turns"] and ribbons_of(tab).is_empty()
+}
+
+test "Dance wins nothing after four Feeds, if the trick has been spliced apart" {
+  set_time_limit(120s)
+  tab = open_taught()
+  press(tab, ["Feed", "Feed", "Feed", "Feed"])
+  splice(tab, 18, 14)
+  expect states(tab) == ["Unknown"]
+  expect outlook(tab) == "Dance wins bronze if it's mended. Silver in 8 turns."
   press(tab, ["Dance"])
   expect counts(tab) == ["0 turns"] and ribbons_of(tab).is_empty()
 }

@@ -117,6 +117,31 @@ test "a ribbon and a sticker stay, and the page says so" {
   expect counts(tab) == ["5 turns"] and tab.count(css(".ceremony")) == 0
 }
 
+test "the news of a sticker and a ribbon stays, while that of a forgotten trick goes" {
+  set_time_limit(120s)
+  tab = open_taught()
+  add(tab, "sd")
+  press(tab, ["Feed", "Feed", "Feed", "Feed", "Dance"])
+  won = ["New sticker: Disco bath!", "Miso wins a bronze ribbon for “dance → bath”!"]
+  lost = "Miso has forgotten “song → dance”."
+  expect won.all(it => tab.is_visible(it)) and tab.is_visible(lost)
+  tab.click("Take back")
+  wait(1s)
+  expect won.all(it => tab.is_visible(it)) and not tab.is_visible(lost)
+  expect states(tab) == ["Known", "Known"] and counts(tab) == ["4 turns", "4 turns"]
+  expect ribbons_of(tab) == ["Bronze for dance → bath"]
+}
+
+test "a ribbon that came with no sticker stays, and the page says just that" {
+  set_time_limit(120s)
+  tab = open_page()
+  add(tab, "fc")
+  press(tab, ["Feed", "Feed", "Feed", "Feed", "Say boo"])
+  tab.click("Take back")
+  expect said(tab) == "Took back “Say boo”. New ribbons stay."
+  expect counts(tab) == ["4 turns"] and ribbons_of(tab) == ["Bronze for fright → cuddle"]
+}
+
 test "an edit from before the press stays, and Undo has nothing to undo" {
   tab = open_taught()
   for target in ["Feed", "Take back"] { tab.click(target) }
