@@ -4,19 +4,20 @@ import widgets/toasts
 import ./coach
 import ./habit { Habit }
 import ./pet
+import ./stage
 import ./words { Chip }
 
 // Stickers that were earned on an earlier visit aren't news.
 var announced: List<Habit> = pet.life.stickers
 
 task announce_stickers {
-  restart on pet.shown.stickers
+  restart on stage.shown.stickers
 
-  for habit in pet.shown.stickers {
+  for habit in stage.shown.stickers {
     if not @announced.has(habit) { toasts.show("New sticker: {habit.title}!", kind: :success) }
   }
 
-  @announced = pet.shown.stickers
+  @announced = stage.shown.stickers
 }
 
 pub view Album() {
@@ -24,8 +25,8 @@ pub view Album() {
     <div class="top">
       <h2>"Odd habits"</h2>
       <p>
-        <strong>"{pet.shown.stickers.size} of {Habit.all.size} stickers."</strong>
-        if pet.shown.stickers.size == Habit.all.size {
+        <strong>"{stage.shown.stickers.size} of {Habit.all.size} stickers."</strong>
+        if stage.shown.stickers.size == Habit.all.size {
           " {pet.name} is as odd as a pet can be."
         } else {
           " Start one off, and have {pet.name} finish it by itself."
@@ -39,7 +40,7 @@ pub view Album() {
 }
 
 view Card(habit: Habit) {
-  live is_earned = pet.shown.stickers.has(habit)
+  live is_earned = stage.shown.stickers.has(habit)
 
   <li id="sticker-{habit.name}" class.earned={@is_earned}>
     <Sticker habit={habit}/>

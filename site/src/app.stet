@@ -14,6 +14,7 @@ import ./offers { Offers }
 import ./pet
 import ./room
 import ./sound
+import ./stage
 import ./take_back { TakeBack }
 import ./tools { Workbench }
 import ./tricks { Tricks }
@@ -65,9 +66,9 @@ view Masthead() {
     <div class="controls">
       <button
         class="ghost"
-        on.click={if pet.replay.running { pet.skip_acting() } else { pet.replay() }}
+        on.click={if stage.replay.running { stage.skip() } else { stage.replay() }}
       >
-        if pet.replay.running {
+        if stage.replay.running {
           <Icon name={icons.square}/><span data-widest="Play the tape">"Stop"</span>
         } else {
           <Icon name={icons.play}/>"Play the tape"

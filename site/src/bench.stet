@@ -2,6 +2,7 @@
 import widgets/toasts
 import ./life { moments_per_day }
 import ./pet
+import ./stage
 import ./tape { Gap, Memory, Position, Stretch }
 import ./words
 
@@ -12,13 +13,13 @@ pub live selection: Stretch? = pet.life.tape.stretch_of(@picked)
 
 // While it's `open`, a second pick could still make a stretch of the one moment. While it's `cut`,
 // it's waiting for a new place, and the tape doesn't change until it has one.
-type Stage = open | closed | cut
+type Phase = open | closed | cut
 
-var stage = Stage.closed
+var phase = Phase.closed
 
-live anchor: Position? = if @stage == :open { @selection?.first } else { none }
+live anchor: Position? = if @phase == :open { @selection?.first } else { none }
 
-pub live is_cut = @stage == :cut and @selection is not none
+pub live is_cut = @phase == :cut and @selection is not none
 
 pub live is_selection_protected =
   @selection is some(stretch) and pet.life.tape.is_protected(stretch)
@@ -36,7 +37,7 @@ fn select(first: Position, last: Position) { @picked = pet.life.tape.moments[fir
 
 // Finds a moment that was drawn. A turn is saved before it's acted out, so it may have gone.
 fn reach_for(memory: Memory) -> Position? {
-  pet.skip_acting()
+  stage.skip()
   if pet.life.tape.position_of(memory) is some(position) { return position }
   toasts.show("Too late: this turn has recorded over {words.label(memory)}.", kind: :warning)
   none
@@ -49,24 +50,24 @@ pub fn pick(memory: Memory) {
     some(start) if start == position => deselect()
     some(start) => {
       select(min(start, position), max(start, position))
-      @stage = :closed
+      @phase = :closed
     }
     none => {
       select(position, position)
-      @stage = :open
+      @phase = :open
     }
   }
 }
 
 pub fn toggle_cut() {
-  @stage = if @is_cut { :closed } else { :cut }
+  @phase = if @is_cut { :closed } else { :cut }
 }
 
 // Cuts out the selection if this moment is in it, and otherwise just this moment.
 pub fn lift(memory: Memory) {
   position = reach_for(memory) else return
   if not is_selected(position) { select(position, position) }
-  @stage = :cut
+  @phase = :cut
 }
 
 pub fn is_selected(position: Position) -> Bool { @selection?.has(position) else false }
@@ -80,13 +81,13 @@ pub fn accepts(gap: Gap) -> Bool {
 pub fn splice_at(gap: Gap) {
   stretch = @selection else return
   pet.edit_tape(:splice(stretch, gap))
-  @stage = :closed
+  @phase = :closed
 }
 
 pub fn toggle_protection() {
   stretch = @selection else return
   pet.edit_tape(:set_protected(stretch, not @is_selection_protected))
-  @stage = :closed
+  @phase = :closed
 }
 
 pub fn wind_to_selection() {
@@ -114,12 +115,12 @@ pub fn advice() -> Text {
 }
 
 fn forecast() -> Text {
-  count = pet.shown.at_risk().size
+  count = stage.shown.at_risk().size
   if count == 0 {
     return "The whole tape is protected, so nothing new can be recorded."
   }
 
-  warning(pet.shown.is_night(), count)
+  warning(stage.shown.is_night(), count)
 }
 
 pub fn longest_advice() -> Text { warning(false, moments_per_day) }

@@ -5,13 +5,14 @@ import ./pencil { Pencil, degrees_per_moment }
 import ./pet
 import ./ribbons { BestRibbon, Ceremony }
 import ./room { Room }
+import ./stage
 import ./tape { Memory }
 import ./words
 
-live head = if pet.scene is :replaying(position) {
+live head = if stage.scene is :replaying(position) {
   tape.along(position, 1)
 } else {
-  pet.shown.tape.head
+  stage.shown.tape.head
 }
 
 // Where the head is drawn. It glides after the real one, so that the tape is seen to move.
@@ -40,13 +41,13 @@ pub view Cassette() {
       <Reel x={belt.left_axle}/>
       <Reel x={belt.right_axle}/>
       <path class="track" d={belt.outline}/>
-      for i, memory in pet.shown.tape.moments key i {
+      for i, memory in stage.shown.tape.moments key i {
         <Frame memory={memory} place={F64(i) - @travel}/>
       }
       <Head/>
     </svg>
     <div class="stickers">
-      for habit in pet.shown.stickers { <Sticker habit={habit} class="stuck"/> }
+      for habit in stage.shown.stickers { <Sticker habit={habit} class="stuck"/> }
     </div>
     <BestRibbon/>
     <Pencil degrees={@travel * degrees_per_moment}/>
@@ -135,7 +136,7 @@ view Head() {
   <path class="metal" d="M 452 646 v -52 q 0 -22 22 -24 l 26 -16 l 26 16 q 22 2 22 24 v 52 Z"/>
   <circle
     class="lamp"
-    class.lit={pet.scene is :acting(beat) and beat.place is not none}
+    class.lit={stage.scene is :acting(beat) and beat.place is not none}
     cx="500"
     cy="594"
     r="10"

@@ -4,6 +4,7 @@ import ./activity { Activity }
 import ./habit { Habit }
 import ./hint { Hint }
 import ./pet
+import ./stage
 import ./tape { Position }
 import ./trick { Trick }
 import ./words
@@ -14,15 +15,15 @@ pub type Goal = sticker(Habit) | trick(Trick)
 var chosen: Goal? = if pet.life.stickers.is_empty() { Goal.sticker(:disco_bath) } else { none }
 
 pub live goal: Goal? = match @chosen {
-  some(:sticker(habit)) if not pet.shown.stickers.has(habit) => @chosen
+  some(:sticker(habit)) if not stage.shown.stickers.has(habit) => @chosen
   some(:trick(trick)) if pet.life.card.has(trick) => @chosen
   else => none
 }
 
 // There's no hint during a turn, since the tape that's drawn is still changing.
 live current: Hint? = match @goal {
-  some(:sticker(habit)) if pet.scene is :resting => hint.next_hint(pet.life, habit)
-  some(:trick(trick)) if pet.scene is :resting => hint.trick_hint(pet.life, trick)
+  some(:sticker(habit)) if stage.scene is :resting => hint.next_hint(pet.life, habit)
+  some(:trick(trick)) if stage.scene is :resting => hint.trick_hint(pet.life, trick)
   else => none
 }
 

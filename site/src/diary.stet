@@ -3,14 +3,15 @@ import icons { Icon }
 import ./life { Entry }
 import ./pet
 import ./room
+import ./stage
 import ./tape { Position }
 import ./turn { moments_per_turn }
 import ./words { Chip }
 
 pub view Diary() {
   <div class="diary">
-    <h2 data-widest="Night {pet.shown.day}">
-      if room.is_dark { "Night {pet.shown.day}" } else { "Day {pet.shown.day}" }
+    <h2 data-widest="Night {stage.shown.day}">
+      if room.is_dark { "Night {stage.shown.day}" } else { "Day {stage.shown.day}" }
     </h2>
     <ol aria-label="Today's turns">
       for number in 0..life.turns_per_day {
@@ -23,9 +24,9 @@ pub view Diary() {
 }
 
 view Slot(index: Int) {
-  if pet.shown.diary.get(index) is some(entry) {
+  if stage.shown.diary.get(index) is some(entry) {
     <Chip activity={entry.activity}/>
-  } else if life.is_stormy(pet.shown.day) and index == life.thunder_moment {
+  } else if life.is_stormy(stage.shown.day) and index == life.thunder_moment {
     <span class="swatch vacant" role="img" aria-label="thunder to come">
       <Icon name={icons.cloud_lightning}/>
     </span>
@@ -37,7 +38,7 @@ view Slot(index: Int) {
 pub view Narration() {
   <div class="narration">
     <p role="status">
-      match pet.scene {
+      match stage.scene {
         :resting => if pet.life.is_night() {
           {at_night(life.is_stormy(pet.life.day + 1))}
         } else {
@@ -52,8 +53,8 @@ pub view Narration() {
       <button class="primary wake" on.click={pet.wake()}>
         <Icon name={icons.sun}/>"Wake up"
       </button>
-    } else if pet.scene is not :resting {
-      <button class="ghost small skip" on.click={pet.skip_acting()}>
+    } else if stage.scene is not :resting {
+      <button class="ghost small skip" on.click={stage.skip()}>
         <Icon name={icons.fast_forward}/>"Skip"
       </button>
     }
@@ -63,7 +64,7 @@ pub view Narration() {
 }
 
 fn between_turns() -> Text {
-  state = if pet.temperament is some(it) {
+  state = if stage.temperament is some(it) {
     "With {it.count} {it.activity.name}s on its tape, {pet.name} is {words.character(it.activity)}."
   } else if pet.life.day == 1 and pet.life.diary.is_empty() {
     "Pick something to do with {pet.name}. It will do two more things by itself, from memory."

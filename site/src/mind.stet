@@ -3,6 +3,7 @@ import icons { Icon }
 import ./activity { Activity }
 import ./pet
 import ./recall { Run }
+import ./stage
 import ./tape { Position, Tape }
 import ./trick { Trick }
 import ./turn
@@ -19,7 +20,7 @@ pub var traced: Trick? = none
 pub fn toggle_trace(trick: Trick) {
   @traced = if @traced == trick { none } else { trick }
   if @traced is none { return }
-  pet.skip_acting()
+  stage.skip()
   Window.scroll_into_view("workbench")
 }
 
@@ -31,14 +32,14 @@ task stop_tracing {
 
 // During a turn, the pet's real reasoning is shown instead.
 live imagined: Activity? = match @considered {
-  _ if pet.scene is :thinking(_) | :acting(_) => none
+  _ if stage.scene is :thinking(_) | :acting(_) => none
   some(:daydream) => none
   some(offer) => offer
   none => @traced?.cue
 }
 
 // The tape from which the pet made its present choice, or else will make its next one.
-live tape_in_mind: Tape = match pet.scene {
+live tape_in_mind: Tape = match stage.scene {
   :resting | :replaying(_) => if @imagined is none {
     pet.life.tape
   } else {

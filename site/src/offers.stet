@@ -6,12 +6,18 @@ import ./burst
 import ./coach
 import ./mind
 import ./pet
+import ./stage
 import ./trick { Trick }
 import ./turn { Step }
 import ./words { Chip }
 
 pub view Offers() {
-  <div class="offers" role="group" aria-label="Things to do" class.busy={pet.scene is not :resting}>
+  <div
+    class="offers"
+    role="group"
+    aria-label="Things to do"
+    class.busy={stage.scene is not :resting}
+  >
     for activity in Activity.all if activity != :daydream {
       <Offer offer={activity}/>
     }

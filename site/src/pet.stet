@@ -7,21 +7,14 @@ import ./activity { Activity }
 import ./life { Beat, Change, Edit, Life, Press, read_saved }
 import ./news
 import ./sound
-import ./tape { Position, Tape }
-import ./temperament { temperament_of }
+import ./stage
+import ./tape { Tape }
 import ./trick { Trick }
-import ./turn { moments_per_turn }
-
-const thinking_time = 1s
-const acting_time = 1.8s
-const note_time = 350ms
 
 const too_late = "Another tab has changed the pet, so that press can't be taken back."
 
-pub type Scene = resting | thinking(Beat) | acting(Beat) | replaying(Position)
-
 live saved =
-  storage.slot("cassette-pet", Life(), from_text: read_saved, on.outside_change: settle())
+  storage.slot("cassette-pet", Life(), from_text: read_saved, on.outside_change: hear_other_tab())
 
 // How often any tab has changed the pet. Another tab's work can end in the very same pet, as when
 // it starts a new one and makes the same press, and then only this shows it.
@@ -46,19 +39,8 @@ pub live can_take_back = @last_press is not none
 // The press that was taken back, until the pet next changes.
 pub var taken_back: Press? = none
 
-pub var scene = Scene.resting
-
 pub live life = @saved.value
 pub live is_unreadable = @saved.is_unreadable
-
-// The life as far as it has been acted out, which is what the page draws.
-pub live shown = match @scene {
-  :resting | :replaying(_) => @life
-  :thinking(beat) => beat.before
-  :acting(beat) => beat.after
-}
-
-pub live temperament = temperament_of(@shown.tape)
 
 pub live name = if @life.name.is_blank() { "Your pet" } else { @life.name.trim() }
 
@@ -89,13 +71,14 @@ fn refusal(change: Change, seen: Life) -> Text {
 }
 
 pub fn play(offer: Activity?) {
+  stage.skip()
   settle()
   beats = save(:play(offer)) else return
 
   // The first beat has the pet as it was saved, with any change that this tab hadn't heard of.
   if beats.first() is some(beat) { @last_press = Press { offer, before: beat.before } }
   news.hold(@name, offer, beats)
-  act_out(beats)
+  stage.act_out(beats)
 }
 
 pub fn take_back() {
@@ -107,7 +90,7 @@ pub fn take_back() {
   }
 
   if save(:take_back(press)) is none { return }
-  news.discard()
+  stage.call_off()
   settle()
   @taken_back = press
 }
@@ -117,55 +100,13 @@ fn forget_press() {
   @taken_back = none
 }
 
-action act_out(beats: List<Beat>) {
-  restart if running
-
-  for i, beat in beats {
-    if beat.entry.cause == :itself {
-      @scene = :thinking(beat)
-      await sleep(thinking_time)
-    }
-
-    @scene = :acting(beat)
-    sound.play_note(beat.entry.activity)
-    await sleep(acting_time)
-    if i == moments_per_turn - 1 { news.present_prize() }
-  }
-
-  news.tell_all()
-  @scene = :resting
-}
-
-// Plays the whole loop once, starting at the head, and records nothing.
-pub action replay() {
-  restart if running
-
-  act_out.stop()
-  news.tell_all()
-  for step in 0..tape.length {
-    position = tape.along(@life.tape.head, step)
-    @scene = :replaying(position)
-    sound.play_note(@life.tape.moments[position].activity)
-    await sleep(note_time)
-  }
-
-  @scene = :resting
-}
-
-pub fn skip_acting() {
-  replay.stop()
-  act_out.stop()
-  news.tell_all()
-  @scene = :resting
-}
-
 pub fn wake() {
-  skip_acting()
+  stage.skip()
   save(:wake)
 }
 
 pub fn start_over() {
-  news.discard()
+  stage.call_off()
   settle()
   @saved.set(Life())
   count_change()
@@ -183,16 +124,20 @@ pub fn add_trick(trick: Trick) -> Bool {
 
 pub fn drop_trick(trick: Trick) { save(:drop_trick(trick)) }
 
-// Stops acting and forgets the edits and the last press, since the pet has now moved on.
+fn hear_other_tab() {
+  stage.skip()
+  settle()
+}
+
+// Forgets the edits and the last press, since the pet has now moved on.
 fn settle() {
-  skip_acting()
   forget_press()
   @edits.clear()
   @is_winding = false
 }
 
 pub fn edit_tape(change: Edit) {
-  skip_acting()
+  stage.skip()
   before = copy @life.tape
   if save(:edit_tape(change)) is none or @life.tape == before { return }
   if not (@is_winding and change is :wind(_)) { @edits.record(before) }

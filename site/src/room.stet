@@ -3,11 +3,12 @@ import ./activity { Activity }
 import ./belt
 import ./creature { Creature, Pose }
 import ./pet
+import ./stage
 import ./words
 
-pub live is_dark = pet.scene is :resting | :replaying(_) and pet.life.is_night()
+pub live is_dark = stage.scene is :resting | :replaying(_) and pet.life.is_night()
 
-live pose: Pose = match pet.scene {
+live pose: Pose = match stage.scene {
   :resting => if @is_dark { :doing(:nap) } else { :idle }
   :replaying(position) => :doing(pet.life.tape.moments[position].activity)
   :thinking(_) => :pondering
@@ -15,7 +16,7 @@ live pose: Pose = match pet.scene {
 }
 
 pub view Room() {
-  live is_stormy = pet.scene is :acting(beat) and beat.entry.cause == :thunder
+  live is_stormy = stage.scene is :acting(beat) and beat.entry.cause == :thunder
 
   <defs>
     <clipPath id="room"><path d={belt.outline}/></clipPath>
@@ -29,8 +30,8 @@ pub view Room() {
     <path fill="url(#wallpaper)" d={belt.outline}/>
     <rect class="floor" y="450" width="1000" height="100"/>
     <ellipse class="rug" cx="500" cy="480" rx="170" ry="22"/>
-    <Creature pose={@pose} hat={pet.temperament?.activity}/>
-    if pet.scene is :thinking(beat) { <Thought activity={beat.entry.activity}/> }
+    <Creature pose={@pose} hat={stage.temperament?.activity}/>
+    if stage.scene is :thinking(beat) { <Thought activity={beat.entry.activity}/> }
   </g>
 }
 

@@ -7,16 +7,17 @@ import ./bench
 import ./coach
 import ./mind
 import ./pet
+import ./stage
 import ./tape { Gap, Memory, Position }
 import ./words
 
-live at_risk = pet.shown.at_risk()
+live at_risk = stage.shown.at_risk()
 live matched = mind.best_run?.positions() else []
 
 var last_focused: Memory? = none
 
 // The Tab key stops only here, and the arrow keys go on from here. It moves with its moment.
-live tab_stop: Position = @last_focused.map(it => pet.shown.tape.position_of(it) else 0) else 0
+live tab_stop: Position = @last_focused.map(it => stage.shown.tape.position_of(it) else 0) else 0
 
 // Where the stretch that's being dragged would go in, if it were dropped now.
 var aimed_gap: Gap? = none
@@ -73,7 +74,7 @@ pub view Strip() {
     on.keydown.escape={abandon()}
     on.touchmove={if @drag.is_lifted { event.prevent_default() }}
   >
-    for position, memory in pet.shown.tape.moments key memory.number {
+    for position, memory in stage.shown.tape.moments key memory.number {
       <Cell position={position} memory={memory}/>
     }
   </div>
@@ -104,12 +105,12 @@ view Cell(position: Position, memory: Memory) {
     class.accepting={bench.accepts(position + 1)}
     class.aimed-after={@aimed_gap == position + 1 and bench.accepts(position + 1)}
     class.aimed-before={@aimed_gap == 0 and position == 0 and bench.accepts(0)}
-    class.sounding={pet.scene is :replaying(sounding) and sounding == position}
+    class.sounding={stage.scene is :replaying(sounding) and sounding == position}
     class.at-risk={@is_at_risk}
     class.matched-run={@matched.has(position)}
     class.sequel={mind.best_run?.sequel() == position}
   >
-    if position == pet.shown.tape.head { <span class="head">"REC"</span> }
+    if position == stage.shown.tape.head { <span class="head">"REC"</span> }
     <button
       id="moment-{position}"
       class="plain"
@@ -127,7 +128,7 @@ view Cell(position: Position, memory: Memory) {
       </small>
     </button>
     if memory.is_protected { <Icon class="padlock" name={icons.lock}/> }
-    if pet.shown.tape.has_join_after(position) { <span class="join"></span> }
+    if stage.shown.tape.has_join_after(position) { <span class="join"></span> }
     <span class="caret"></span>
   </div>
 }
