@@ -1,5 +1,6 @@
 // The button that takes back the last press of an offer, and a line that says what it did.
 import icons { Icon }
+import ./chance
 import ./life { Press }
 import ./pet
 import ./words
@@ -8,11 +9,11 @@ import ./words
 pub view TakeBack() {
   <div class="take-back">
     // With `disabled`, it would lose the focus as it's pressed.
-    <button aria-disabled={not pet.can_take_back} on.click={pet.take_back()}>
+    <button aria-disabled={chance.last_press is none} on.click={pet.take_back()}>
       <Icon name={icons.rotate_ccw}/>"Take back"
     </button>
     <p role="status">
-      if pet.taken_back is some(press) { {report(press)} }
+      if chance.taken_back is some(press) { {report(press)} }
     </p>
   </div>
 }

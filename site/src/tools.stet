@@ -3,6 +3,7 @@ import icons { Icon }
 import ./bench
 import ./burst
 import ./coach { Coach }
+import ./edits
 import ./pet
 import ./strip { Legend, Strip }
 
@@ -60,7 +61,7 @@ view Tools() {
     <button class="icon" aria-label="Wind on" data-tip="Wind on" on.click={pet.edit_tape(:wind(1))}>
       <Icon name={icons.fast_forward}/>
     </button>
-    <button disabled={not pet.can_undo} on.click={bench.undo()}>
+    <button disabled={not edits.can_undo} on.click={bench.undo()}>
       <Icon name={icons.undo_2}/>"Undo"
     </button>
   </div>
