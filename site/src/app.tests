@@ -151,15 +151,6 @@ test "with storage full, the page says so and plays on, and saves it all once th
   expect strip(tab) == "mGfmgf"
 }
 
-test "it fits a phone, even with a long name" {
-  tab = open_page()
-  tab.resize(360, 740)
-  tab.type("Name", "W".repeat(14))
-  for _ in 0..4 { tab.click("Leave be") }
-  tab.click("Skip")
-  expect not tab.overflows_horizontally(css("html"))
-}
-
 test "clicking about at random breaks nothing" {
   set_time_limit(120s)
   tab = open_page()

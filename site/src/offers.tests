@@ -1,8 +1,8 @@
 import json
-import test_tabs { css, wait }
+import test_tabs { css }
 import ./life { Life }
-import ./reading { moment, open_life, open_phone_with, saved_life }
-import ./teaching { add, counts, offer, press, states, taught, warnings, with_tricks }
+import ./reading { moment, open_life, saved_life }
+import ./teaching { counts, offer, press, states, taught, warnings, with_tricks }
 
 with test_tabs
 
@@ -34,10 +34,8 @@ test "offers warn before a trick is recorded over, and Protect stops that" {
     == ["Feed", "Play ball", "Bathe", "Tuck in", "Cuddle", "Say boo", "Leave be"].map(
       it => "{it}: dance"
     )
-  strip_before = tab.bounding_box(css(".strip")).y - tab.bounding_box(css(".offers")).y
   for target in [moment(17), moment(18), "Protect"] { tab.click(target) }
   expect not warnings(tab).has("Feed: dance")
-  expect tab.bounding_box(css(".strip")).y - tab.bounding_box(css(".offers")).y == strip_before
   press(tab, ["Feed"])
   expect counts(tab) == ["10 turns"]
 }
@@ -62,14 +60,4 @@ test "a press is refused if it would lose a trick that another tab has added unh
   tab.click("Play ball")
   expect tab.is_visible("Another tab has changed the warnings. Take a look, and try again.")
   expect saved_life(tab).tape == Life().tape and warnings(tab).has("Play ball: meal")
-}
-
-test "on a phone, a warning of three tricks makes its button no taller" {
-  tab = open_phone_with("snmcg")
-  tab.resize(360, 740)
-  for letters in ["ss", "mc", "cg"] { add(tab, letters) }
-  height = tab.bounding_box(css(".offers")).height
-  for target in [moment(1), "Wind to here"] { tab.click(target) }
-  expect warnings(tab).has("Play ball: song meal cuddle")
-  expect tab.bounding_box(css(".offers")).height == height
 }

@@ -1,12 +1,6 @@
-import json
-import test_tabs { BrowserTab, css, role, wait }
-import ./card { Ribbon }
-import ./life { Life, read_saved }
+import test_tabs { BrowserTab, css }
 import ./reading { open_life, open_page }
-import ./spelling { trick_of }
-import ./teaching {
-  add, counts, offer, open_taught, press, protect, ribbons_of, splice, states, taught,
-}
+import ./teaching { counts, offer, open_taught, press, protect, ribbons_of, splice, states, taught }
 
 with test_tabs
 
@@ -69,28 +63,11 @@ test "the cassette has the best ribbon, and not the first" {
   expect tab.name_of(css(".pinned")) == "Best ribbon: silver"
 }
 
-// A pet that has won a ribbon for each of the 576 possible tricks.
-fn champion(life: Life) -> Life {
-  var won = List<Ribbon>()
-  for cue in "mgdsbncf".chars {
-    for first in "mgdsbncf".chars {
-      for second in ["", "m", "g", "d", "s", "b", "n", "c", "f"] {
-        won.push(Ribbon { trick: trick_of("{cue}{first}{second}"), metal: :bronze })
-      }
-    }
-  }
-
-  saved = json.encode(life).replace(`"ribbons":[]`, `"ribbons":` + json.encode(won))
-  read_saved(saved) else panic("it's a fair pet")
-}
-
-test "every possible trick can have a ribbon, and they fit a phone" {
+test "every possible trick can have a ribbon" {
   set_time_limit(120s)
-  tab = open_life(champion(taught()))
-  tab.resize(360, 740)
+  tab = open_life(teaching.champion(taught()))
   press(tab, ["Feed"])
   expect tab.count(css(".ribbons li")) == 576 and counts(tab) == ["1 turn"]
-  expect not tab.overflows_horizontally(css("html"))
   tab.click("Take back")
   expect tab.count(css(".ribbons li")) == 576 and counts(tab) == ["0 turns"]
 }

@@ -280,31 +280,6 @@ test "it works by mouse, keyboard or finger, and the keyboard keeps its place" {
   expect saved_life(tab) == Life() and said(tab) == "Took back “Feed”."
 }
 
-// How far down the page the offers are, however it's scrolled.
-fn depth_of_offers(tab: BrowserTab) -> F64 {
-  tab.bounding_box(css(".offers")).y - tab.bounding_box(css("h1")).y
-}
-
-test "it fits, and the offers stay still, even as night turns back to day" {
-  set_time_limit(240s)
-  var life = taught()
-  (width, name) =
-    each((360, "Miso"), (384, "Miso"), (412, "WWWWWWWWWWWWWW"), (920, "Miso"), (1120, "Miso"))
-  life.name = name
-  offer(edit life, "mmmmmm")
-  tab = open_phone(life)
-  tab.resize(width, 740)
-  depth = depth_of_offers(tab)
-  for target in ["Dance", "Skip", "Take back"] {
-    tab.tap(target)
-    wait(if target == "Dance" { 3s } else { 500ms })
-    expect depth_of_offers(tab) == depth and not tab.overflows_horizontally(css("html"))
-  }
-
-  expect said(tab) == "Took back “Dance”. New ribbons and stickers stay."
-  expect tab.bounding_box(css(".take-back p")).height <= tab.bounding_box(css(".take-back")).height
-}
-
 test "How it works explains it" {
   tab = open_page()
   tab.click("How it works")

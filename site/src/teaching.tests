@@ -1,7 +1,9 @@
 // Helps tests to teach tricks, on a life or on the page, and to read the card back.
+import json
 import test_tabs { BrowserTab, css, wait }
 import ./activity { Activity }
-import ./life { Life }
+import ./card { Ribbon }
+import ./life { Life, read_saved }
 import ./reading { moment, open_page }
 import ./spelling { trick_of }
 import ./tape { Stretch }
@@ -94,3 +96,18 @@ pub fn offer(edit life: Life, letters: Str) {
 }
 
 pub fn counts_of(life: Life) -> List<Int> { life.card.lines.map(line => line.count) }
+
+// A pet that has won a ribbon for each of the 576 possible tricks.
+pub fn champion(life: Life) -> Life {
+  var won = List<Ribbon>()
+  for cue in "mgdsbncf".chars {
+    for first in "mgdsbncf".chars {
+      for second in ["", "m", "g", "d", "s", "b", "n", "c", "f"] {
+        won.push(Ribbon { trick: trick_of("{cue}{first}{second}"), metal: :bronze })
+      }
+    }
+  }
+
+  saved = json.encode(life).replace(`"ribbons":[]`, `"ribbons":` + json.encode(won))
+  read_saved(saved) else panic("it's a fair pet")
+}

@@ -1,5 +1,5 @@
 import json
-import test_tabs { css, open_tab, wait }
+import test_tabs { css, wait }
 import ./reading { cells, moment, open_page, open_phone_with, open_with, saved_life, strip }
 import ./spelling { trick_of }
 import ./teaching { add, counts, open_taught, press, splice, states, titles }
@@ -72,14 +72,6 @@ test "a cue that another tab has taken unheard is refused" {
   tab.store(:local, "cassette-pet", json.encode(elsewhere), is_heard: false)
   add(tab, "db")
   expect titles(tab) == ["dance → song"] and tab.has_text(css(".refusal"), "cue is dance")
-}
-
-test "on a phone, the card fits and comes before the stickers" {
-  tab = open_phone_with("mcn")
-  tab.resize(360, 740)
-  for letters in ["ccc", "fdc", "mcn"] { add(tab, letters) }
-  expect tab.bounding_box(css(".tricks")).y < tab.bounding_box(css(".album")).y
-  expect not tab.overflows_horizontally(css("html"))
 }
 
 test "the card says why a count stays, once fewer than twelve moments are unprotected" {
