@@ -97,11 +97,8 @@ test "at night, a hint says to wake the pet, and what tomorrow's press would cos
     == "The tape is ready. Wake Miso, and press Dance. That lowers the count of “dance → bath” from 4 to 0."
 }
 
-fn play_turns(edit life: Life, edit dice: random.Rng, turns: Int) {
-  for _ in 0..turns {
-    life.wake()
-    _ = life.play(Activity.all[dice.below(8)])
-  }
+fn draw_offers(edit dice: random.Rng, count: Int) -> List<Activity?> {
+  List.filled_by(count, _ => some(Activity.all[dice.below(8)]))
 }
 
 // A pet by day, at night or just before a storm, which has had two of its own habits on the card
@@ -109,7 +106,7 @@ fn play_turns(edit life: Life, edit dice: random.Rng, turns: Int) {
 fn draw_life(edit dice: random.Rng) -> Life {
   var life = Life()
   (turns, kept_for) = (2 + 2 * dice.below(3), 1 + dice.below(2))
-  play_turns(edit life, edit dice, turns - kept_for)
+  teaching.play(edit life, draw_offers(edit dice, turns - kept_for))
   for _ in 0..2 {
     cue = Activity.all[dice.below(8)]
     answer = turn.play_out(life.tape, cue)[1].activity
@@ -118,7 +115,7 @@ fn draw_life(edit dice: random.Rng) -> Life {
     }
   }
 
-  play_turns(edit life, edit dice, kept_for)
+  teaching.play(edit life, draw_offers(edit dice, kept_for))
   moved = dice.below(36)
   life.edit_tape(:splice(Stretch { first: moved, last: moved }, dice.below(37)))
   life

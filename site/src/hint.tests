@@ -1,4 +1,5 @@
 import ./spelling { tape_of }
+import ./teaching { play }
 import ./trick { knows }
 
 test "the hint goes to the run that the pet would really follow" {
@@ -33,11 +34,7 @@ fn follow_hints(edit life: Life, habit: Habit, moves: Int = 12) -> Bool {
 
 test "following the hints earns every sticker, however the pet was raised" (offers: [Activity?]) {
   var life = Life()
-  for offer in offers {
-    life.wake()
-    _ = life.play(offer)
-  }
-
+  play(edit life, offers)
   for habit in Habit.all { expect follow_hints(edit life, habit) }
 }
 
@@ -54,11 +51,7 @@ test "however little is free, the hints earn the sticker or ask for room that's 
   habit: Habit,
 ) {
   var life = Life()
-  for offer in offers {
-    life.wake()
-    _ = life.play(offer)
-  }
-
+  play(edit life, offers)
   life.edit_tape(:set_protected(Stretch { first: 0, last: 35 }, true))
   for i in free {
     life.edit_tape(:set_protected(Stretch { first: i, last: i }, false))
@@ -83,11 +76,7 @@ test "a trick's hints teach it, or say at once that there's too little room" (
 ) {
   set_time_limit(120s)
   var life = Life()
-  for offer in offers {
-    life.wake()
-    _ = life.play(offer)
-  }
-
+  play(edit life, offers)
   for stretch in protected { life.edit_tape(:set_protected(stretch, true)) }
   if trick_hint(life, wanted) == :unprotect {
     expect life.tape.moments.count(memory => not memory.is_protected) < 18

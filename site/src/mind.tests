@@ -1,8 +1,8 @@
-import test_tabs { BrowserTab, css, role, wait }
+import test_tabs { css, wait }
 import ./life { Life }
 import ./reading { cells, chips, moment, open_life, open_page, open_with, saved_life }
-import ./teaching
 import ./spelling
+import ./teaching { play_a_day }
 
 with test_tabs
 
@@ -43,27 +43,12 @@ test "in any scene, the heading says so just when a meal is imagined" {
   )
 }
 
-// Four turns by keyboard, with the last still being acted out.
-fn play_a_day(tab: BrowserTab) {
-  for _ in 0..4 { tab.press_in("Feed", "enter") }
-}
-
 test "at night, the keyboard can still find out what an offer would bring to mind" {
   tab = open_page()
   play_a_day(tab)
   wait(8s)
   tab.press("tab")
   expect tab.is_visible("Night 1") and tab.is_visible("After a game, it would think:")
-}
-
-test "pressing an offer at night does nothing, and keeps what Undo has" {
-  tab = open_page()
-  play_a_day(tab)
-  tab.click("Wind back")
-  before = saved_life(tab)
-  tab.focus("Feed")
-  tab.press("enter")
-  expect saved_life(tab) == before and tab.is_enabled("Undo")
 }
 
 test "by day and by night, tabbing to each offer shows just what pointing at it does" {
@@ -87,18 +72,6 @@ test "by day and by night, tabbing to each offer shows just what pointing at it 
   }
 }
 
-test "a button shows just what the pet goes on to do" {
-  tab = open_page()
-  expect chips(tab, "#habit-bath") == "meal song"
-    and chips(tab, "#habit-daydream") == "song dance game"
-  tab.click("Bathe")
-  expect tab.is_visible("Miso takes a bath, thanks to you.")
-  wait(3s)
-  expect tab.is_visible("Miso eats, all by itself.")
-  tab.click("Skip")
-  expect chips(tab, ".diary li:first-child") == "bath meal song"
-}
-
 test "while the pet acts, the page shows why it chose that, and what's still to be recorded over" {
   tab = open_page()
   tab.click("Bathe")
@@ -106,37 +79,6 @@ test "while the pet acts, the page shows why it chose that, and what's still to 
   expect tab.name_of(css(".choice")) == "meal" and chips(tab, ".lately") == "meal cuddle nap bath"
   expect cells(tab, ".sequel") == [16]
   expect cells(tab, ".at-risk") == List.filled_by(10, i => 26 + i)
-}
-
-test "a double click is one turn" {
-  tab = open_page()
-  tab.double_click("Feed")
-  wait(10s)
-  expect tab.count(css(".diary [role=img]")) == 3
-}
-
-test "a storm is forecast the night before, and takes the last turn" {
-  set_time_limit(120s)
-  tab = open_page()
-  for _ in 0..4 { tab.click("Leave be") }
-  tab.click("Skip")
-  expect tab.is_visible("Night 1") and tab.has_text(css(".narration"), "Tomorrow will be stormy.")
-  expect tab.has_text(css(".advice"), "Tomorrow will record over 12 moments.")
-  tab.click("Wake up")
-  expect chips(tab, ".diary li:last-child") == "thunder to come"
-  expect tab.is_visible(role(:img, "thunder to come"))
-  for _ in 0..3 { tab.click("Feed") }
-  wait(8s)
-  expect tab.is_visible("Thunder! Miso gets a fright.")
-  wait(8s)
-  expect tab.is_visible("Night 2") and tab.has_text(css(".narration"), "Tomorrow will be calm.")
-}
-
-test "a double click on Skip doesn't skip the night too" {
-  tab = open_page()
-  for _ in 0..4 { tab.click("Feed") }
-  tab.double_click("Skip")
-  expect tab.is_visible("Night 1")
 }
 
 test "however little is free, an offer is explained as recorded just when pressing it records it" {

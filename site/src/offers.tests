@@ -1,8 +1,10 @@
-import json
-import test_tabs { css }
+import test_tabs { css, wait }
 import ./life { Life }
-import ./reading { moment, open_life, saved_life }
-import ./teaching { counts, offer, press, states, taught, warnings, with_tricks }
+import ./reading { change_unheard, chips, moment, open_life, open_page, saved_life }
+import ./spelling { trick_of }
+import ./teaching {
+  change, counts, offer, play_a_day, press, states, taught, warnings, with_tricks,
+}
 
 with test_tabs
 
@@ -55,9 +57,38 @@ test "at night, the warnings are for tomorrow's first turn" {
 
 test "a press is refused if it would lose a trick that another tab has added unheard" {
   tab = open_life(Life())
-  tab.store(:local, "cassette-pet", json.encode(with_tricks(Life(), ["mcn"])), is_heard: false)
+  change_unheard(tab, (edit life) => change(edit life, :add_trick(trick_of("mcn"))))
   expect warnings(tab).is_empty()
   tab.click("Play ball")
   expect tab.is_visible("Another tab has changed the warnings. Take a look, and try again.")
   expect saved_life(tab).tape == Life().tape and warnings(tab).has("Play ball: meal")
+}
+
+test "a button shows just what the pet goes on to do" {
+  tab = open_page()
+  expect chips(tab, "#habit-bath") == "meal song"
+    and chips(tab, "#habit-daydream") == "song dance game"
+  tab.click("Bathe")
+  expect tab.is_visible("Miso takes a bath, thanks to you.")
+  wait(3s)
+  expect tab.is_visible("Miso eats, all by itself.")
+  tab.click("Skip")
+  expect chips(tab, ".diary li:first-child") == "bath meal song"
+}
+
+test "pressing an offer at night does nothing, and keeps what Undo has" {
+  tab = open_page()
+  play_a_day(tab)
+  tab.click("Wind back")
+  before = saved_life(tab)
+  tab.focus("Feed")
+  tab.press("enter")
+  expect saved_life(tab) == before and tab.is_enabled("Undo")
+}
+
+test "a double click is one turn" {
+  tab = open_page()
+  tab.double_click("Feed")
+  wait(10s)
+  expect tab.count(css(".diary [role=img]")) == 3
 }

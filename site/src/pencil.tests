@@ -6,15 +6,21 @@ import ./belt
 
 with test_tabs
 
+// A point of the cassette that's so many pixels from the axle, at an angle clockwise from the
+// right.
+fn from_axle(tab: BrowserTab, degrees: F64, along: F64, across: F64 = 0.0) -> (F64, F64) {
+  scale = tab.bounding_box(css(".cassette")).width / 1000.0
+  (x, y) = (belt.right_axle * scale, belt.axle_y * scale)
+  (sin, cos) = ((degrees * pi / 180.0).sin(), (degrees * pi / 180.0).cos())
+  (x + along * cos - across * sin, y + along * sin + across * cos)
+}
+
+fn aim(tab: BrowserTab, point: (F64, F64)) { tab.point_at(css(".cassette"), point.0, point.1) }
+
 // Points at an hour on a clock face that's centered on the reel.
 fn point_at_hour(tab: BrowserTab, hour: Int) {
   radius = tab.bounding_box(css(".pencil")).width / 2.0
-  angle = F64(hour) * pi / 6.0
-  tab.point_at(
-    css(".pencil"),
-    radius * (1.0 + 0.7 * angle.sin()),
-    radius * (1.0 - 0.7 * angle.cos()),
-  )
+  aim(tab, from_axle(tab, F64(hour - 3) * 30.0, 0.7 * radius))
 }
 
 fn turn_through(tab: BrowserTab, hours: [Int]) {
@@ -62,15 +68,6 @@ test "a finger can wind, and a touch that's interrupted lets go of the pencil" {
   expect cells(tab, ":has(.head)") == [21] and tab.count(css(".held")) == 1
   tab.cancel_touch()
   expect tab.count(css(".held")) == 0
-}
-
-// A point of the cassette that's so many pixels from the axle, at an angle clockwise from the
-// right.
-fn from_axle(tab: BrowserTab, degrees: F64, along: F64, across: F64 = 0.0) -> (F64, F64) {
-  scale = tab.bounding_box(css(".cassette")).width / 1000.0
-  (x, y) = (belt.right_axle * scale, belt.axle_y * scale)
-  (sin, cos) = ((degrees * pi / 180.0).sin(), (degrees * pi / 180.0).cos())
-  (x + along * cos - across * sin, y + along * sin + across * cos)
 }
 
 fn land(tab: BrowserTab, point: (F64, F64)) { tab.finger_down(css(".cassette"), point.0, point.1) }
@@ -152,8 +149,7 @@ test "the mouse winds from anywhere in the circle, and not from outside it" {
   (degrees, length, _) = measure_pencil(tab)
   (along, head) = each((-length, 27), (length + 15.0, 24))
   for turn in [0.0, 45.0, 90.0] {
-    (x, y) = from_axle(tab, degrees + turn, along)
-    tab.point_at(css(".cassette"), x, y)
+    aim(tab, from_axle(tab, degrees + turn, along))
     if turn == 0.0 { tab.pointer_down() }
   }
 

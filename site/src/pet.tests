@@ -1,8 +1,8 @@
 import random
-import test_tabs { BrowserTab, css, wait }
+import test_tabs { BrowserTab, css }
 import ./model { Model }
 import ./reading { cells, moment, numbers, open_page, saved_life }
-import ./teaching { add, states }
+import ./teaching { add, press, states, wake_up }
 import ./words
 import ./spelling
 
@@ -17,14 +17,9 @@ fn expect_same(tab: BrowserTab, model: Model) {
 }
 
 fn play_in_both(tab: BrowserTab, edit model: Model, offer: Activity) {
-  if model.is_night() {
-    wait(1s)  // "Wake up" is where "Skip" was, and would ignore a double press.
-    tab.click("Wake up")
-  }
-
+  if model.is_night() { wake_up(tab) }
   warned = tab.count(css("#warning-{offer.name} .band > span"))
-  tab.click(words.offer(offer))
-  tab.click("Skip")
+  press(tab, [words.offer(offer)])
   model.play(if offer == :daydream { none } else { offer })
   expect warned == model.forgotten.size
 }

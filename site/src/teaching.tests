@@ -22,7 +22,8 @@ pub fn splice(tab: BrowserTab, moved: Int, after: Int) {
   tab.press("escape")
 }
 
-// The ticket's "teach it", on a new pet. Dance #19 is then at 17, and bath #16 is at 18.
+// A new pet that has been taught dance → bath, by splicing bath #16 in after dance #19. The dance is
+// then at 17, and the bath at 18.
 pub fn open_taught() -> BrowserTab {
   tab = open_page()
   add(tab, "db")
@@ -52,17 +53,23 @@ pub fn warnings(tab: BrowserTab) -> List<Text> {
     })
 }
 
+pub fn wake_up(tab: BrowserTab) {
+  wait(1s)  // "Wake up" is where "Skip" was, and would ignore a double press.
+  tab.click("Wake up")
+}
+
 // Presses each offer, and skips the acting. It wakes the pet first, if it's night.
 pub fn press(tab: BrowserTab, offers: [Str]) {
   for offer in offers {
-    if tab.is_visible("Wake up") {
-      wait(1s)  // "Wake up" is where "Skip" was, and would ignore a double press.
-      tab.click("Wake up")
-    }
-
+    if tab.is_visible("Wake up") { wake_up(tab) }
     tab.click(offer)
     tab.click("Skip")
   }
+}
+
+// Four turns by keyboard, with the last still being acted out.
+pub fn play_a_day(tab: BrowserTab) {
+  for _ in 0..4 { tab.press_in("Feed", "enter") }
 }
 
 pub fn change(edit life: Life, made: life.Change) {
@@ -87,11 +94,18 @@ pub fn protect(edit life: Life, first: Int, last: Int) {
   life.edit_tape(:set_protected(Stretch { first, last }, true))
 }
 
-// Makes the offers that these letters spell, with a dot for Leave be, waking the pet as needed.
+// Makes these offers, waking the pet as needed.
+pub fn play(edit life: Life, offers: [Activity?]) {
+  for made in offers {
+    life.wake()
+    _ = life.play(made)
+  }
+}
+
+// Makes the offers that these letters spell, with a dot for Leave be.
 pub fn offer(edit life: Life, letters: Str) {
   for letter in letters.chars {
-    life.wake()
-    _ = life.play(if letter == '.' { none } else { spelling.activity_of(letter) })
+    play(edit life, [if letter == '.' { none } else { spelling.activity_of(letter) }])
   }
 }
 

@@ -1,8 +1,9 @@
-import json
 import test_tabs { css, wait }
-import ./reading { cells, moment, open_page, open_phone_with, open_with, saved_life, strip }
+import ./reading {
+  cells, change_unheard, moment, open_page, open_phone_with, open_with, saved_life, strip,
+}
 import ./spelling { trick_of }
-import ./teaching { add, counts, open_taught, press, splice, states, titles }
+import ./teaching { add, change, counts, open_taught, press, splice, states, titles }
 
 with test_tabs
 
@@ -67,9 +68,7 @@ test "two tabs share a card, and a new pet has an empty one" {
 
 test "a cue that another tab has taken unheard is refused" {
   tab = open_page()
-  var elsewhere = saved_life(tab)
-  _ = elsewhere.apply(:add_trick(trick_of("ds")), saved_life(tab))
-  tab.store(:local, "cassette-pet", json.encode(elsewhere), is_heard: false)
+  change_unheard(tab, (edit life) => change(edit life, :add_trick(trick_of("ds"))))
   add(tab, "db")
   expect titles(tab) == ["dance → song"] and tab.has_text(css(".refusal"), "cue is dance")
 }
