@@ -1,12 +1,12 @@
 // Proves that any press can be taken back, and that making it again leaves the pet just as the
 // first one did. The page never runs this.
-import ./activity { Activity }
+import ./activity { Activity, Offer }
 import ./card { Card, is_awarded, is_counted }
 import ./life { Beat, Life, Press, has_stickers_for, leads_to }
 import ./tape { Tape }
 
 // Returns the pet after the first press, whether that was taken back, and the pet after the second.
-pub fn press_twice(life: Life, offer: Activity?) -> (Life, Bool, Life) {
+pub fn press_twice(life: Life, offer: Offer) -> (Life, Bool, Life) {
   claim result.1
   claim result.0 == result.2
 

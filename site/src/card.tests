@@ -1,9 +1,10 @@
 import random
+import ./activity { Offer, all_deeds }
 import ./life { Change, Life, Press, read_saved }
 import ./model { Model }
 import ./spelling { tape_of, trick_of }
 import ./tape { Stretch }
-import ./teaching { change, counts_of, offer, protect, taught, with_tricks }
+import ./teaching { change, counts_of, draw_deed, offer, protect, taught, with_tricks }
 
 fn card_of(tricks: [Str]) -> Card {
   var made = Card()
@@ -181,7 +182,7 @@ fn meddle(edit life: Life, edit model: Model, edit dice: random.Rng) {
   stretch = Stretch { first, last }
   match dice.below(16) {
     0..=3 => {
-      steps = model.forecast(Activity.all[dice.below(8)])[..2 + dice.below(2)]
+      steps = model.forecast(draw_deed(edit dice))[..2 + dice.below(2)]
       if steps.has(:daydream) { return }
       change(edit life, :add_trick(trick_of(spelling.spell(steps))))
       model.add(steps)
@@ -210,9 +211,9 @@ fn meddle(edit life: Life, edit model: Model, edit dice: random.Rng) {
 }
 
 // An owner who's after a count heeds the warnings, and holds back each cue until it's reached.
-fn choose_offer(life: Life, edit dice: random.Rng, aim: Int) -> Activity? {
-  var offers: List<Activity?> = [none]
-  for activity in Activity.all[..8] { offers.push(activity) }
+fn choose_offer(life: Life, edit dice: random.Rng, aim: Int) -> Offer {
+  var offers: List<Offer> = [none]
+  for deed in all_deeds { offers.push(deed) }
   dice.shuffle(edit offers)
   careful = offers.find_where(it => {
     life.warnings(it).is_empty()

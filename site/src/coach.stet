@@ -1,6 +1,6 @@
 // Talks the owner through teaching one habit or trick.
 import icons { Icon }
-import ./activity { Activity }
+import ./activity { Deed, Offer }
 import ./habit { Habit }
 import ./hint { Hint }
 import ./pet
@@ -36,16 +36,16 @@ pub fn points_at_moment(position: Position) -> Bool {
   @current is some(:splice(moved, after)) and (position == moved or position == after)
 }
 
-pub fn points_at_offer(activity: Activity) -> Bool {
+pub fn points_at_offer(offer: Offer) -> Bool {
   match @current {
-    some(:ready) => @goal is some(:sticker(habit)) and habit.steps[0] == activity
-    some(:record(wanted)) => wanted == activity
+    some(:ready) => @goal is some(:sticker(habit)) and offer == habit.steps[0]
+    some(:record(wanted)) => offer == wanted
     else => false
   }
 }
 
 // Every hint that asks for a press does so here, with what it would cost.
-fn press(activity: Activity) -> Text {
+fn press(activity: Deed) -> Text {
   verb = if pet.life.is_night() { "Wake {pet.name}, and press" } else { "Press" }
   request = "{verb} {words.offer(activity)}."
   costs = hint.setbacks(pet.life, activity)

@@ -4,7 +4,7 @@ import ./life { Life }
 import ./reading { cells, moment, open_life, open_page, open_with, saved_life }
 import ./spelling { trick_of }
 import ./tape { Stretch }
-import ./teaching { add, counts, open_taught, splice, states }
+import ./teaching { add, counts, draw_deed, open_taught, splice, states }
 import ./turn
 
 with test_tabs
@@ -97,8 +97,8 @@ test "at night, a hint says to wake the pet, and what tomorrow's press would cos
     == "The tape is ready. Wake Miso, and press Dance. That lowers the count of “dance → bath” from 4 to 0."
 }
 
-fn draw_offers(edit dice: random.Rng, count: Int) -> List<Activity?> {
-  List.filled_by(count, _ => some(Activity.all[dice.below(8)]))
+fn draw_offers(edit dice: random.Rng, count: Int) -> List<Offer> {
+  List.filled_by(count, _ => some(draw_deed(edit dice)))
 }
 
 // A pet by day, at night or just before a storm, which has had two of its own habits on the card
@@ -108,7 +108,7 @@ fn draw_life(edit dice: random.Rng) -> Life {
   (turns, kept_for) = (2 + 2 * dice.below(3), 1 + dice.below(2))
   teaching.play(edit life, draw_offers(edit dice, turns - kept_for))
   for _ in 0..2 {
-    cue = Activity.all[dice.below(8)]
+    cue = draw_deed(edit dice)
     answer = turn.play_out(life.tape, cue)[1].activity
     if answer != :daydream {
       teaching.change(edit life, :add_trick(trick_of(spelling.spell([cue, answer]))))
@@ -122,7 +122,7 @@ fn draw_life(edit dice: random.Rng) -> Life {
 }
 
 // When the press would come, with each thing that it would do to a trick that has a count.
-fn situations(life: Life, offer: Activity) -> List<Text> {
+fn situations(life: Life, offer: Deed) -> List<Text> {
   time = if life.is_night() {
     "night"
   } else if life.diary.size == 6 and life.day == 2 {
@@ -170,7 +170,7 @@ test "whatever a hint's press would do to a count, the hint names just those tha
     if met.size == 15 { break }
     var life = draw_life(edit dice)
     habit = Habit.all[dice.below(Habit.all.size)]
-    wanted = trick_of(spelling.spell(List.filled_by(3, _ => Activity.all[dice.below(8)])))
+    wanted = trick_of(spelling.spell(List.filled_by(3, _ => draw_deed(edit dice))))
     teaching.change(edit life, :add_trick(wanted))
     if life.stickers.has(habit) or not life.card.has(wanted) { continue }
     offer = match if is_for_trick {

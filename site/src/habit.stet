@@ -1,9 +1,9 @@
 // The odd habits that earn a sticker. Anything may set one off, but the pet has to do the rest by
 // itself.
 import json { Json }
-import ./activity { Activity }
+import ./activity { Deed }
 
-pub table Habit    | title: Str         | steps: [Activity] {
+pub table Habit    | title: Str         | steps: [Deed] {
   disco_bath       | "Disco bath"       | [:dance, :bath]
   shower_singer    | "Shower singer"    | [:bath, :song]
   midnight_snack   | "Midnight snack"   | [:nap, :meal]

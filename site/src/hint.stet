@@ -1,6 +1,6 @@
 // Works out the owner's next move toward a habit or a trick, by trying splices on a copy of the
 // tape.
-import ./activity { Activity }
+import ./activity { Deed }
 import ./habit { Habit }
 import ./life { Life }
 import ./tape { Position, Stretch, Tape, length }
@@ -13,18 +13,13 @@ const moves_ahead = 20
 // Once in a long while, a trick takes more than twenty moves.
 const trick_moves_ahead = 40
 
-pub type Hint =
-  | ready
-  | splice(moved: Position, after: Position)
-  | record(Activity)
-  | unprotect
-  | stuck
+pub type Hint = ready | splice(moved: Position, after: Position) | record(Deed) | unprotect | stuck
 
 // A count that a press would lower.
 pub data Setback { trick: Trick, from: Int, to: Int }
 
 // How many of the wanted steps would happen in a row, if the owner offered the first one now.
-fn progress(tape: Tape, wanted: [Activity]) -> Int {
+fn progress(tape: Tape, wanted: [Deed]) -> Int {
   steps = turn.play_out(tape, wanted[0])
   for i, activity in wanted {
     if steps[i].activity != activity { return i }
@@ -33,7 +28,7 @@ fn progress(tape: Tape, wanted: [Activity]) -> Int {
   wanted.size
 }
 
-fn places_of(tape: Tape, activity: Activity) -> List<Position> {
+fn places_of(tape: Tape, activity: Deed) -> List<Position> {
   var places = List<Position>()
   for position in 0..length {
     if tape.moments[position].activity == activity { places.push(position) }
@@ -43,7 +38,7 @@ fn places_of(tape: Tape, activity: Activity) -> List<Position> {
 }
 
 // A splice of one moment that gets the pet further through the habit than it gets now.
-fn helpful_splice(tape: Tape, wanted: [Activity], done: Int) -> Hint? {
+fn helpful_splice(tape: Tape, wanted: [Deed], done: Int) -> Hint? {
   for after in places_of(tape, wanted[done - 1]) {
     for moved in places_of(tape, wanted[done]).reversed() {
       var trial = copy tape
@@ -55,7 +50,7 @@ fn helpful_splice(tape: Tape, wanted: [Activity], done: Int) -> Hint? {
   none
 }
 
-fn next_move(tape: Tape, wanted: [Activity]) -> Hint {
+fn next_move(tape: Tape, wanted: [Deed]) -> Hint {
   done = progress(tape, wanted)
   if done == wanted.size { return :ready }
   if tape.next_free() is none { return :unprotect }
@@ -66,7 +61,7 @@ fn next_move(tape: Tape, wanted: [Activity]) -> Hint {
 }
 
 // Whether following the moves, storms and all, soon gets the tape ready.
-fn gets_ready(life: Life, wanted: [Activity], moves: Int) -> Bool {
+fn gets_ready(life: Life, wanted: [Deed], moves: Int) -> Bool {
   var trial = copy life
   for _ in 0..moves {
     trial.wake()
@@ -96,7 +91,7 @@ pub fn next_hint(life: Life, habit: Habit) -> Hint {
 
 // Gives a move only if following the moves would teach the trick.
 pub fn trick_hint(life: Life, trick: Trick) -> Hint {
-  var wanted: List<Activity> = [trick.cue]
+  var wanted: List<Deed> = [trick.cue]
   for activity in trick.answer { wanted.push(activity) }
   if gets_ready(life, wanted, trick_moves_ahead) { return next_move(life.tape, wanted) }
   if life.tape.moments.any(memory => memory.is_protected) { :unprotect } else { :stuck }
@@ -104,7 +99,7 @@ pub fn trick_hint(life: Life, trick: Trick) -> Hint {
 
 // Tries the press on a copy, so that no reason for a count to fall is left out. At night, that's
 // tomorrow's first press.
-pub fn setbacks(life: Life, offer: Activity) -> List<Setback> {
+pub fn setbacks(life: Life, offer: Deed) -> List<Setback> {
   var trial = copy life, found = List<Setback>()
   trial.wake()
   _ = trial.play(offer)

@@ -1,3 +1,4 @@
+import ./activity { Offer }
 import ./spelling { tape_of }
 import ./teaching { play }
 import ./trick { knows }
@@ -32,7 +33,7 @@ fn follow_hints(edit life: Life, habit: Habit, moves: Int = 12) -> Bool {
   false
 }
 
-test "following the hints earns every sticker, however the pet was raised" (offers: [Activity?]) {
+test "following the hints earns every sticker, however the pet was raised" (offers: [Offer]) {
   var life = Life()
   play(edit life, offers)
   for habit in Habit.all { expect follow_hints(edit life, habit) }
@@ -46,7 +47,7 @@ test "the hints ask for room when each fresh moment would be lost before it's us
 }
 
 test "however little is free, the hints earn the sticker or ask for room that's lacking" (
-  offers: [Activity?],
+  offers: [Offer],
   free: [Position],
   habit: Habit,
 ) {
@@ -70,7 +71,7 @@ test "the hints don't ask for room if what's free will do" {
 }
 
 test "a trick's hints teach it, or say at once that there's too little room" (
-  offers: [Activity?],
+  offers: [Offer],
   protected: [Stretch],
   wanted: Trick,
 ) {

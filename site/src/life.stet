@@ -1,6 +1,6 @@
 // The pet's days. A Life is everything that's saved between visits.
 import json { Json }
-import ./activity { Activity }
+import ./activity { Activity, Offer }
 import ./card { Card, is_awarded, is_counted, keeps_ribbons }
 import ./habit { Habit }
 import ./recall
@@ -44,13 +44,13 @@ pub Life is Json
 pub data Beat { entry: Entry, is_odd: Bool, place: Position?, before: Life, after: Life }
 
 // A press of an offer, and the life that it was made on.
-pub data Press { offer: Activity?, before: Life }
+pub data Press { offer: Offer, before: Life }
 
 pub type Edit = wind(Int) | set_protected(Stretch, Bool) | splice(Stretch, Gap)
 
 // Everything that the page can do to a life.
 pub type Change =
-  | play(Activity?)
+  | play(Offer)
   | take_back(Press)
   | wake
   | rename(Text)
@@ -99,7 +99,7 @@ pub fn Life.at_risk(self) -> List<Position> {
 }
 
 // The tricks that this offer would make the pet forget. At night, that's in tomorrow's first turn.
-pub fn Life.warnings(self, offer: Activity?) -> List<Trick> {
+pub fn Life.warnings(self, offer: Offer) -> List<Trick> {
   if @card.lines.is_empty() { return [] }
   turned = turn.tape_after(@tape, offer)
   has_storm = is_stormy(@day) and @diary.size + moments_per_turn == thunder_moment
@@ -137,7 +137,7 @@ spec fn keeps_label(before: Life, after: Life) -> Bool {
 }
 
 // Lives a turn that starts with the owner's offer, or with the pet's own choice if there's none.
-pub fn Life.play(edit self, offer: Activity?) -> List<Beat> {
+pub fn Life.play(edit self, offer: Offer) -> List<Beat> {
   // Nothing that happens in a day, even a storm, records over a protected moment.
   claim keeps_protected(old @tape, @tape)
   claim result.is_empty() == (old self).is_night()
@@ -204,7 +204,7 @@ pub fn Life.play(edit self, offer: Activity?) -> List<Beat> {
 }
 
 // Proves that a press goes the same way whatever is on the card. The page never runs this.
-pub fn Life.play_with_each_card(self, other: Card, offer: Activity?) -> (Life, Life) {
+pub fn Life.play_with_each_card(self, other: Card, offer: Offer) -> (Life, Life) {
   claim result.0.tape == result.1.tape
   claim result.0.diary == result.1.diary
 
@@ -329,7 +329,7 @@ pub fn Life.wake(edit self) {
   }
 
   // The night's warnings are the morning's.
-  claim every offer: Activity? { @warnings(offer) == (old self).warnings(offer) }
+  claim every offer: Offer { @warnings(offer) == (old self).warnings(offer) }
 
   if not @is_night() { return }
   @day += 1

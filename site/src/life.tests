@@ -50,7 +50,7 @@ test "thunder takes the last turn of days 2, 5 and 8" {
   expect storms == [2, 5, 8]
 }
 
-test "no sticker comes free with the tape that the pet arrives with" (offer: Activity?) {
+test "no sticker comes free with the tape that the pet arrives with" (offer: Offer) {
   var life = Life()
   _ = life.play(offer)
   expect life.stickers.is_empty()
@@ -78,7 +78,7 @@ test "any edit can be undone, and a turn can't" (change: Edit) {
   expect life == played
 }
 
-fn make_press(edit life: Life, offer: Activity?) -> Press {
+fn make_press(edit life: Life, offer: Offer) -> Press {
   press = Press { offer, before: life }
   _ = life.play(offer)
   press
@@ -127,7 +127,7 @@ test "a press isn't taken back after any other change, even one that leaves the 
   expect life.apply(:take_back(press), seen) is none and life == changed
 }
 
-type Move = play(Activity?) | wake | wind(i8) | protect(Stretch) | splice(Stretch, Gap)
+type Move = play(Offer) | wake | wind(i8) | protect(Stretch) | splice(Stretch, Gap)
 
 test "whatever its owner does, what's protected survives, and the life can be saved" (
   moves: [Move],

@@ -1,6 +1,6 @@
 // Shows how the pet makes up its mind, by lining up its last moments with the run that matches.
 import icons { Icon }
-import ./activity { Activity }
+import ./activity { Deed, Offer }
 import ./pet
 import ./recall { Run }
 import ./stage
@@ -9,10 +9,14 @@ import ./trick { Trick }
 import ./turn
 import ./words { Chip }
 
-// The offer that the owner is pointing at, and hasn't made yet. Leave be is a daydream.
-var considered: Activity? = none
+// Whether the owner is pointing at an offer that's still to be made.
+type Pointer = away | at(Offer)
 
-pub fn consider(offer: Activity?) { @considered = offer }
+var pointer = Pointer.away
+
+pub fn consider(offer: Offer) { @pointer = :at(offer) }
+
+pub fn stop_considering() { @pointer = :away }
 
 // The trick whose cue is imagined whenever no offer is pointed at.
 pub var traced: Trick? = none
@@ -31,11 +35,10 @@ task stop_tracing {
 }
 
 // During a turn, the pet's real reasoning is shown instead.
-live imagined: Activity? = match @considered {
+live imagined: Deed? = match @pointer {
   _ if stage.scene is :thinking(_) | :acting(_) => none
-  some(:daydream) => none
-  some(offer) => offer
-  none => @traced?.cue
+  :at(offer) => offer
+  :away => @traced?.cue
 }
 
 // The tape from which the pet made its present choice, or else will make its next one.
@@ -59,7 +62,7 @@ const fallback = "The pet goes by the last moments that were."
 
 live has_room = pet.life.tape.next_free() is not none
 
-fn unrecorded(offer: Activity) -> Text { "A {offer.name} can't be recorded." }
+fn unrecorded(offer: Deed) -> Text { "A {offer.name} can't be recorded." }
 
 live heading: Text = match @imagined {
   some(offer) if @has_room => "After a {offer.name}, it would think:"

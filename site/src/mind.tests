@@ -1,4 +1,5 @@
 import test_tabs { css, wait }
+import ./activity { all_offers }
 import ./life { Life }
 import ./reading { cells, chips, moment, open_life, open_page, open_with, saved_life }
 import ./spelling
@@ -59,8 +60,8 @@ test "by day and by night, tabbing to each offer shows just what pointing at it 
     tab.click("Skip")
   }
 
-  pointed = Activity.all.map(activity => {
-    tab.hover(css(".offer.is-{activity.name}"))
+  pointed = all_offers.map(offer => {
+    tab.hover(words.offer(offer))
     tab.texts(css(".mind p"))
   })
 

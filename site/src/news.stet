@@ -1,7 +1,7 @@
 // What a press did to the tricks. It's saved at once, but told only when it has been acted out or
 // the acting is cut short.
 import widgets/toasts
-import ./activity { Activity }
+import ./activity { Activity, Offer }
 import ./card { Ribbon }
 import ./life { Beat }
 import ./sound
@@ -25,7 +25,7 @@ var losses = List<Text>()
 // Whether the latest press made the pet forget anything, told yet or not.
 var has_losses = false
 
-pub fn hold(name: Str, offer: Activity?, beats: [Beat]) {
+pub fn hold(name: Str, offer: Offer, beats: [Beat]) {
   start = beats.first()?.before else return
   if start.card.prize(start.tape, offer) is some(ribbon) {
     @prize = Prize { winner: name, ribbon, earlier: start.card.ribbons }

@@ -1,7 +1,7 @@
 // The buttons that start a turn. Each one shows the habit that it would set off, and the tricks
 // that it would make the pet forget.
 import icons { Icon }
-import ./activity { Activity }
+import ./activity { Offer, all_offers }
 import ./burst
 import ./coach
 import ./mind
@@ -18,37 +18,34 @@ pub view Offers() {
     aria-label="Things to do"
     class.busy={stage.scene is not :resting}
   >
-    for activity in Activity.all if activity != :daydream {
-      <Offer offer={activity}/>
-    }
-    <Offer offer={none}/>
+    for i, offer in all_offers key i { <OfferButton offer={offer}/> }
   </div>
 }
 
-view Offer(offer: Activity?) {
-  live look = offer else :daydream
+view OfferButton(offer: Offer) {
+  live look = words.look(offer)
   live steps = turn.play_out(pet.life.tape, offer)
   live own_steps: List<Step> = if offer is none { @steps } else { @steps[1..] }
   live at_stake = pet.life.warnings(offer)
 
   // At night the button can't be pressed, but still takes the focus, to show the pet's reasoning.
-  <div on.pointerenter={mind.consider(@look)} on.pointerleave={mind.consider(none)}>
+  <div on.pointerenter={mind.consider(offer)} on.pointerleave={mind.stop_considering()}>
     <button
       class="offer plain is-{@look.name}"
-      class.hinted={coach.points_at_offer(@look)}
-      aria-label={words.offer(@look)}
+      class.hinted={coach.points_at_offer(offer)}
+      aria-label={words.offer(offer)}
       aria-describedby="habit-{@look.name} warning-{@look.name}"
       aria-disabled={pet.life.is_night()}
-      on.focus={mind.consider(@look)}
-      on.blur={mind.consider(none)}
+      on.focus={mind.consider(offer)}
+      on.blur={mind.stop_considering()}
       on.click={
         // Each further click of a burst would use up three more moments of tape.
         if burst.is_first(event) and not pet.life.is_night() { pet.play(offer) }
       }
     >
       <span class="verb">
-        if offer is none { <Icon name={icons.eye}/> } else { <words.Symbol activity={@look}/> }
-        {words.offer(@look)}
+        if offer is some(deed) { <words.Symbol activity={deed}/> } else { <Icon name={icons.eye}/> }
+        {words.offer(offer)}
       </span>
       <span class="habit" id="habit-{@look.name}">
         if offer is not none { <small>"then"</small> }

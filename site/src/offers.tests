@@ -1,4 +1,5 @@
 import test_tabs { css, wait }
+import ./activity { Activity }
 import ./life { Life }
 import ./reading { change_unheard, chips, moment, open_life, open_page, saved_life }
 import ./spelling { trick_of }
@@ -7,6 +8,11 @@ import ./teaching {
 }
 
 with test_tabs
+
+test "the eight deeds are offered in order, and then Leave be" {
+  expect open_page().texts(css(".verb"))
+    == ["Feed", "Play ball", "Dance", "Sing", "Bathe", "Tuck in", "Cuddle", "Say boo", "Leave be"]
+}
 
 test "each offer shows the tricks that it would lose, and tells a screen reader" {
   tab = open_life(with_tricks(taught(), ["mcn", "fc"]))
@@ -23,8 +29,8 @@ test "an offer warns of what the thunder after it would lose" {
   var life = with_tricks(Life(), ["fc"])
   offer(edit life, "mmmmmm")
   expect warnings(open_life(life)) == ["Sing: fright", "Cuddle: fright"]
-  for activity in [Activity.song, Activity.cuddle] {
-    expect trick.knows(turn.tape_after(life.tape, activity), life.card.lines[0].trick)
+  for pressed in [Activity.song, Activity.cuddle] {
+    expect trick.knows(turn.tape_after(life.tape, pressed), life.card.lines[0].trick)
   }
 }
 

@@ -4,7 +4,7 @@
 // (`stage`), the edits that Undo has (`edits`) and the chance to take back a press (`chance`).
 import storage
 import widgets/toasts
-import ./activity { Activity }
+import ./activity { Offer }
 import ./chance
 import ./edits
 import ./life { Beat, Change, Edit, Life, Press, read_saved }
@@ -54,7 +54,7 @@ fn refusal(change: Change, seen: Life) -> Text {
 }
 
 // A turn is worked out and saved all at once, and only then acted out.
-pub fn play(offer: Activity?) {
+pub fn play(offer: Offer) {
   stage.skip()
   edits.forget()
   beats = save(:play(offer)) else return

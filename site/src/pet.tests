@@ -1,8 +1,9 @@
 import random
 import test_tabs { BrowserTab, css }
+import ./activity { all_offers }
 import ./model { Model }
 import ./reading { cells, moment, numbers, open_page, saved_life }
-import ./teaching { add, press, states, wake_up }
+import ./teaching { add, press, states, wake_up, warning_band }
 import ./words
 import ./spelling
 
@@ -16,11 +17,11 @@ fn expect_same(tab: BrowserTab, model: Model) {
   expect states(tab).map(it => it == "Known") == model.tricks.map(it => model.knows(it.steps))
 }
 
-fn play_in_both(tab: BrowserTab, edit model: Model, offer: Activity) {
+fn play_in_both(tab: BrowserTab, edit model: Model, offer: Offer) {
   if model.is_night() { wake_up(tab) }
-  warned = tab.count(css("#warning-{offer.name} .band > span"))
+  warned = tab.count(css("{warning_band(offer)} > span"))
   press(tab, [words.offer(offer)])
-  model.play(if offer == :daydream { none } else { offer })
+  model.play(offer)
   expect warned == model.forgotten.size
 }
 
@@ -72,7 +73,7 @@ test "the page agrees with a plain model, through two days of edits and a storm"
       }
     }
 
-    play_in_both(tab, edit model, Activity.all[dice.below(Activity.all.size)])
+    play_in_both(tab, edit model, all_offers[dice.below(all_offers.size)])
     expect tab.is_disabled("Undo")
     expect_same(tab, model)
   }

@@ -1,5 +1,5 @@
 // The ribbons that the pet has won.
-import ./activity { Activity }
+import ./activity { all_deeds }
 import ./card { Metal }
 import ./news
 import ./pet
@@ -45,7 +45,7 @@ pub view Ceremony() {
     <div class="ceremony" aria-hidden="true">
       for i in 0..32 {
         <span
-          class="confetti is-{Activity.all[i % 8].name}"
+          class="confetti is-{all_deeds[i % all_deeds.size].name}"
           style.left="{i * 37 % 96 + 2}%"
           style.top="{i * 23 % 70 + 4}%"
           style.rotate="{i * 50}deg"

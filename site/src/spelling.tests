@@ -1,5 +1,5 @@
 // Lets a test write a tape as letters, with one for each moment.
-import ./activity { Activity }
+import ./activity { Activity, Deed }
 import ./tape { Tape }
 import ./trick { Trick }
 
@@ -26,10 +26,13 @@ pub fn activity_of(wanted: Char) -> Activity {
   Activity.all.first_where(it => letter(it) == wanted) else panic("no such letter")
 }
 
+pub fn deed_of(wanted: Char) -> Deed {
+  Deed.of(activity_of(wanted)) else panic("it can't be offered")
+}
+
 // The first letter is the cue, and the rest are the answer.
 pub fn trick_of(letters: Str) -> Trick {
-  var deeds = List<trick.Deed>()
-  for wanted in letters.chars { deeds.push(activity_of(wanted)) }
+  deeds = letters.chars.list().map(deed_of)
   Trick { cue: deeds[0], answer: deeds[1..] }
 }
 

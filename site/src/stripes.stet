@@ -1,12 +1,12 @@
 // Proves that the red stripes, which are drawn on `Life.at_risk`, tell the truth. The page never
 // runs this.
-import ./activity { Activity }
+import ./activity { Offer }
 import ./life { Life, moments_per_day, turns_per_day }
 import ./tape { records_many }
 import ./turn { moments_per_turn }
 
 // Plays the rest of the day, or at night the next day. Offers that come after nightfall do nothing.
-pub fn at_nightfall(life: Life, offers: [Activity?; turns_per_day]) -> Life {
+pub fn at_nightfall(life: Life, offers: [Offer; turns_per_day]) -> Life {
   require life.is_between_turns()
   claim result.diary.size == moments_per_day
 

@@ -21,7 +21,7 @@ pub view TakeBack() {
 fn report(press: Press) -> Text {
   has_ribbon = pet.life.card.ribbons != press.before.card.ribbons
   has_sticker = pet.life.stickers != press.before.stickers
-  "Took back “{words.offer(press.offer else :daydream)}”.{what_stays(has_ribbon, has_sticker)}"
+  "Took back “{words.offer(press.offer)}”.{what_stays(has_ribbon, has_sticker)}"
 }
 
 table what_stays(has_ribbon: Bool, has_sticker: Bool) -> Str {

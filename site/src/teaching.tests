@@ -1,7 +1,8 @@
 // Helps tests to teach tricks, on a life or on the page, and to read the card back.
 import json
+import random
 import test_tabs { BrowserTab, css, wait }
-import ./activity { Activity }
+import ./activity { Deed, Offer, all_deeds, all_offers }
 import ./card { Ribbon }
 import ./life { Life, read_saved }
 import ./reading { moment, open_page }
@@ -22,8 +23,8 @@ pub fn splice(tab: BrowserTab, moved: Int, after: Int) {
   tab.press("escape")
 }
 
-// A new pet that has been taught dance → bath, by splicing bath #16 in after dance #19. The dance is
-// then at 17, and the bath at 18.
+// A new pet that has been taught dance → bath, by splicing bath #16 in after dance #19. The dance
+// is then at 17, and the bath at 18.
 pub fn open_taught() -> BrowserTab {
   tab = open_page()
   add(tab, "db")
@@ -39,18 +40,18 @@ pub fn counts(tab: BrowserTab) -> List<Text> { tab.texts(css(".count strong")) }
 
 pub fn ribbons_of(tab: BrowserTab) -> List<Text> { tab.texts(css(".ribbons li > span")) }
 
+pub fn warning_band(made: Offer) -> Text { "#warning-{words.look(made).name} .band" }
+
 // Each offer that warns, with the cues that it shows.
 pub fn warnings(tab: BrowserTab) -> List<Text> {
-  Activity.all
-    .filter(activity => tab.is_visible(css("#warning-{activity.name} .band")))
-    .map(activity => {
-      band = "#warning-{activity.name} .band"
-      cues = List.filled_by(tab.count(css("{band} > span")), i => {
-        tab.attribute(css("{band} > span:nth-of-type({i + 1})"), "title") else panic("it has one")
-      })
-
-      "{words.offer(activity)}: {cues.join(" ")}"
+  all_offers.filter(it => tab.is_visible(css(warning_band(it)))).map(it => {
+    band = warning_band(it)
+    cues = List.filled_by(tab.count(css("{band} > span")), i => {
+      tab.attribute(css("{band} > span:nth-of-type({i + 1})"), "title") else panic("it has one")
     })
+
+    "{words.offer(it)}: {cues.join(" ")}"
+  })
 }
 
 pub fn wake_up(tab: BrowserTab) {
@@ -94,8 +95,10 @@ pub fn protect(edit life: Life, first: Int, last: Int) {
   life.edit_tape(:set_protected(Stretch { first, last }, true))
 }
 
+pub fn draw_deed(edit dice: random.Rng) -> Deed { all_deeds[dice.below(all_deeds.size)] }
+
 // Makes these offers, waking the pet as needed.
-pub fn play(edit life: Life, offers: [Activity?]) {
+pub fn play(edit life: Life, offers: [Offer]) {
   for made in offers {
     life.wake()
     _ = life.play(made)
@@ -105,7 +108,7 @@ pub fn play(edit life: Life, offers: [Activity?]) {
 // Makes the offers that these letters spell, with a dot for Leave be.
 pub fn offer(edit life: Life, letters: Str) {
   for letter in letters.chars {
-    play(edit life, [if letter == '.' { none } else { spelling.activity_of(letter) }])
+    play(edit life, [if letter == '.' { none } else { spelling.deed_of(letter) }])
   }
 }
 

@@ -1,13 +1,10 @@
 // A trick of the owner's own choosing, and what it takes for the pet to know one.
 import json { Json }
-import ./activity { Activity }
+import ./activity { Deed }
 import ./tape { Tape }
 import ./turn
 
 must only panic explicitly
-
-// One of the eight activities that the owner can offer.
-pub type Deed = Activity where it != :daydream
 
 pub data Trick { cue: Deed, answer: List<Deed> } where 1 <= answer.size <= 2
 pub Trick is Json

@@ -1,6 +1,6 @@
 // The card on which the owner chooses tricks, and sees how they're coming along.
 import icons { Icon }
-import ./activity { Activity }
+import ./activity { Deed, all_deeds }
 import ./burst
 import ./card { Line, Metal, Refusal }
 import ./coach
@@ -8,7 +8,7 @@ import ./mind
 import ./pet
 import ./recall
 import ./ribbons { Ribbons }
-import ./trick { Deed, Trick, knows }
+import ./trick { Trick, knows }
 import ./turn
 import ./words { Chip }
 
@@ -99,7 +99,7 @@ fn outlook(line: Line, is_known: Bool) -> Text {
 }
 
 // Names the run of tape that the cue would bring to mind, and what came next.
-fn followed(cue: Activity) -> Text {
+fn followed(cue: Deed) -> Text {
   cued = turn.play_out(pet.life.tape, cue)[0]
 
   // The cue is recorded first, perhaps over the very moment that it would have matched.
@@ -128,7 +128,7 @@ view Steps(trick: Trick) {
   </span>
 }
 
-fn reason(refusal: Refusal, cue: Activity) -> Text {
+fn reason(refusal: Refusal, cue: Deed) -> Text {
   match refusal {
     :cue_taken => "There's already a trick whose cue is {cue.name}. Drop that one first."
     :full => "The card holds only {card.capacity} tricks. Drop one first."
@@ -136,9 +136,9 @@ fn reason(refusal: Refusal, cue: Activity) -> Text {
 }
 
 view NewTrick() {
-  var cue = Activity.dance
-  var first = Activity.bath
-  var second: Activity? = none
+  var cue: Deed = :dance
+  var first: Deed = :bath
+  var second: Deed? = none
   var refused: Trick? = none
 
   fn add() {
@@ -170,7 +170,7 @@ view NewTrick() {
 }
 
 view Deeds() {
-  for activity in Activity.all if activity != :daydream {
-    <option value={activity.name}>{activity.name}</option>
+  for deed in all_deeds {
+    <option value={deed.name}>{deed.name}</option>
   }
 }

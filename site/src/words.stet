@@ -1,21 +1,25 @@
 // What the page calls each activity, and how it's pictured. Its color is in style.css.
 import icons { Icon }
-import ./activity { Activity }
+import ./activity { Activity, Offer }
 import ./tape { Memory }
 import ./trick { Trick }
 
-// The label of the button with which the owner offers it.
-pub table offer(activity: Activity) -> Str {
-  :meal     => "Feed"
-  :game     => "Play ball"
-  :dance    => "Dance"
-  :song     => "Sing"
-  :bath     => "Bathe"
-  :nap      => "Tuck in"
-  :cuddle   => "Cuddle"
-  :fright   => "Say boo"
-  :daydream => "Leave be"
+// The label of its button.
+pub table offer(pressed: Offer) -> Str {
+  some(:meal)     => "Feed"
+  some(:game)     => "Play ball"
+  some(:dance)    => "Dance"
+  some(:song)     => "Sing"
+  some(:bath)     => "Bathe"
+  some(:nap)      => "Tuck in"
+  some(:cuddle)   => "Cuddle"
+  some(:fright)   => "Say boo"
+  some(:daydream) => panic("a daydream isn't a Deed")
+  none            => "Leave be"
 }
+
+// The activity that lends an offer's button its color and its ids. Leave be has none of its own.
+pub fn look(pressed: Offer) -> Activity { pressed else :daydream }
 
 // What follows the pet's name in a sentence.
 pub table does(activity: Activity) -> Str {
