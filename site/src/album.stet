@@ -3,6 +3,7 @@ import icons { Icon }
 import widgets/toasts
 import ./coach
 import ./habit { Habit }
+import ./hint { Goal }
 import ./pet
 import ./stage
 import ./words { Chip }
@@ -60,7 +61,7 @@ view Card(habit: Habit) {
         class="ghost icon"
         aria-label="Hint for {habit.title}"
         data-tip="Show me how"
-        aria-pressed={coach.goal == coach.Goal.sticker(habit)}
+        aria-pressed={coach.goal == Goal.sticker(habit)}
         on.click={coach.choose(:sticker(habit))}
       >
         <Icon name={icons.lightbulb}/>

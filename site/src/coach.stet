@@ -1,17 +1,13 @@
-// Talks the owner through teaching one habit or trick.
+// Talks the owner through teaching the pet, for one sticker or trick.
 import icons { Icon }
 import ./activity { Deed, Offer }
-import ./habit { Habit }
-import ./hint { Hint }
+import ./hint { Goal, Hint, Purpose }
 import ./pet
 import ./stage
 import ./tape { Position }
-import ./trick { Trick }
 import ./words
 
-pub type Goal = sticker(Habit) | trick(Trick)
-
-// A new owner is started off with the first habit.
+// A new owner is started off with the first sticker.
 var chosen: Goal? = if pet.life.stickers.is_empty() { Goal.sticker(:disco_bath) } else { none }
 
 pub live goal: Goal? = match @chosen {
@@ -21,10 +17,10 @@ pub live goal: Goal? = match @chosen {
 }
 
 // There's no hint during a turn, since the tape that's drawn is still changing.
-live current: Hint? = match @goal {
-  some(:sticker(habit)) if stage.scene is :resting => hint.next_hint(pet.life, habit)
-  some(:trick(trick)) if stage.scene is :resting => hint.trick_hint(pet.life, trick)
-  else => none
+live current: Hint? = if @goal is some(wanted) and stage.scene is :resting {
+  hint.next_hint(pet.life, wanted)
+} else {
+  none
 }
 
 pub fn choose(wanted: Goal) {
@@ -33,22 +29,21 @@ pub fn choose(wanted: Goal) {
 }
 
 pub fn points_at_moment(position: Position) -> Bool {
-  @current is some(:splice(moved, after)) and (position == moved or position == after)
+  @current is some(:splice(splice)) and (position == splice.moved or position == splice.after)
 }
 
-pub fn points_at_offer(offer: Offer) -> Bool {
-  match @current {
-    some(:ready) => @goal is some(:sticker(habit)) and offer == habit.steps[0]
-    some(:record(wanted)) => offer == wanted
-    else => false
-  }
-}
+pub fn points_at_offer(offer: Offer) -> Bool { @current is some(:press(deed, _)) and offer == deed }
 
 // Every hint that asks for a press does so here, with what it would cost.
-fn press(activity: Deed) -> Text {
+fn ask_for(deed: Deed, purpose: Purpose) -> Text {
+  reason = match purpose {
+    :record => "The tape needs a fresh {deed.name}."
+    :earn => "The tape is ready."
+  }
+
   verb = if pet.life.is_night() { "Wake {pet.name}, and press" } else { "Press" }
-  request = "{verb} {words.offer(activity)}."
-  costs = hint.setbacks(pet.life, activity)
+  request = "{reason} {verb} {words.offer(deed)}."
+  costs = hint.setbacks(pet.life, deed)
     .map(it => { "of {words.titles([it.trick])} from {it.from} to {it.to}" })
 
   if costs.is_empty() { request } else { "{request} That lowers the count {costs.join(", and ")}." }
@@ -58,14 +53,10 @@ fn instruction(wanted: Goal) -> Text {
   moments = pet.life.tape.moments
   match @current {
     none => "Watch what {pet.name} does…"
-    some(:ready) => match wanted {
-      :sticker(habit) => "The tape is ready. {press(habit.steps[0])}"
-      // Offering the cue would only end the count.
-      :trick(_) => "{pet.name} knows it. Now keep it on the tape, and watch the warnings."
-    }
-    some(:splice(moved, after)) =>
-      "Splice {words.label(moments[moved])} in after {words.label(moments[after])}."
-    some(:record(activity)) => "The tape needs a fresh {activity.name}. {press(activity)}"
+    some(:ready) => "{pet.name} knows it. Now keep it on the tape, and watch the warnings."
+    some(:splice(splice)) =>
+      "Splice {words.label(moments[splice.moved])} in after {words.label(moments[splice.after])}."
+    some(:press(deed, purpose)) => ask_for(deed, purpose)
     some(:unprotect) if wanted is :trick(_) =>
       "No hint would get there with this much tape protected. Unprotect some first."
     some(:unprotect) => "Unprotect some tape first, so that there's room to record."

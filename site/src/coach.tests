@@ -1,11 +1,13 @@
 import random
 import test_tabs { BrowserTab, css, wait }
+import ./habit { Habit }
 import ./life { Life }
 import ./reading { cells, moment, open_life, open_page, open_with, saved_life }
 import ./spelling { trick_of }
 import ./tape { Stretch }
 import ./teaching { add, counts, draw_deed, open_taught, splice, states }
 import ./turn
+import ./trick
 
 with test_tabs
 
@@ -173,16 +175,8 @@ test "whatever a hint's press would do to a count, the hint names just those tha
     wanted = trick_of(spelling.spell(List.filled_by(3, _ => draw_deed(edit dice))))
     teaching.change(edit life, :add_trick(wanted))
     if life.stickers.has(habit) or not life.card.has(wanted) { continue }
-    offer = match if is_for_trick {
-      hint.trick_hint(life, wanted)
-    } else {
-      hint.next_hint(life, habit)
-    } {
-      :record(activity) => activity
-      :ready if not is_for_trick => habit.steps[0]
-      else => continue
-    }
-
+    aim = if is_for_trick { Goal.trick(wanted) } else { Goal.sticker(habit) }
+    :press(offer, _) = hint.next_hint(life, aim) else continue
     if situations(life, offer).all(it => met.has(it)) { continue }
     for it in situations(life, offer) { met.add(it) }
     tab = open_life(life)

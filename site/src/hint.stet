@@ -1,19 +1,37 @@
-// Works out the owner's next move toward a habit or a trick, by trying splices on a copy of the
-// tape.
+// Works out the owner's next move toward a sticker or a trick, by trying moves on a copy of the
+// pet.
 import ./activity { Deed }
 import ./habit { Habit }
-import ./life { Life }
+import ./life { Edit, Life }
 import ./tape { Position, Stretch, Tape, length }
 import ./trick { Trick }
 import ./turn
 
-// How far ahead the hints are tried, to see whether they get anywhere.
-const moves_ahead = 20
-
-// Once in a long while, a trick takes more than twenty moves.
+// How far ahead the hints are tried, to see whether they get anywhere. Once in a long while, a
+// trick takes more than twenty moves.
+const sticker_moves_ahead = 20
 const trick_moves_ahead = 40
 
-pub type Hint = ready | splice(moved: Position, after: Position) | record(Deed) | unprotect | stuck
+pub type Goal = sticker(Habit) | trick(Trick)
+
+// What's offered, and then what the pet has to do by itself.
+fn Goal.steps(self) -> List<Deed> {
+  match self {
+    :sticker(habit) => habit.steps
+    :trick(trick) => [trick.cue] + trick.answer
+  }
+}
+
+// One moment, to be spliced in just after another.
+pub data Splice { moved: Position, after: Position }
+
+fn Splice.as_edit(self) -> Edit { :splice(Stretch { first: @moved, last: @moved }, @after + 1) }
+
+// A press is either to record a moment that the tape is short of, or to earn the sticker.
+pub type Purpose = record | earn
+
+// Only `press` asks for a press. `ready` says that the pet would already go through the steps.
+pub type Hint = ready | splice(Splice) | press(Deed, Purpose) | unprotect | stuck
 
 // A count that a press would lower.
 pub data Setback { trick: Trick, from: Int, to: Int }
@@ -37,64 +55,75 @@ fn places_of(tape: Tape, activity: Deed) -> List<Position> {
   places
 }
 
-// A splice of one moment that gets the pet further through the habit than it gets now.
-fn helpful_splice(tape: Tape, wanted: [Deed], done: Int) -> Hint? {
+// A splice that gets the pet further through the wanted steps than it gets now.
+fn helpful_splice(tape: Tape, wanted: [Deed], done: Int) -> Splice? {
   for after in places_of(tape, wanted[done - 1]) {
     for moved in places_of(tape, wanted[done]).reversed() {
-      var trial = copy tape
-      trial.splice(Stretch { first: moved, last: moved }, after + 1)
-      if progress(trial, wanted) > done { return :splice(moved, after) }
+      splice = Splice { moved, after }
+      var trial = Life.with_tape(tape)
+      trial.edit_tape(splice.as_edit())
+      if progress(trial.tape, wanted) > done { return splice }
     }
   }
 
   none
 }
 
+// The move that looks best from here, wherever it may lead.
 fn next_move(tape: Tape, wanted: [Deed]) -> Hint {
   done = progress(tape, wanted)
   if done == wanted.size { return :ready }
   if tape.next_free() is none { return :unprotect }
-  if helpful_splice(tape, wanted, done) is some(splice) { return splice }
+  if helpful_splice(tape, wanted, done) is some(splice) { return :splice(splice) }
 
   // No splice helps, so the tape is short of material.
-  :record(wanted.min_by(activity => places_of(tape, activity).size) else panic("a habit has steps"))
+  scarcest = wanted.min_by(deed => places_of(tape, deed).size) else panic("a goal has steps")
+  :press(scarcest, :record)
 }
 
-// Whether following the moves, storms and all, soon gets the tape ready.
-fn gets_ready(life: Life, wanted: [Deed], moves: Int) -> Bool {
-  var trial = copy life
-  for _ in 0..moves {
-    trial.wake()
-    match next_move(trial.tape, wanted) {
-      :ready => return true
-      :splice(moved, after) =>
-        trial.edit_tape(:splice(Stretch { first: moved, last: moved }, after + 1))
-      :record(activity) => _ = trial.play(activity)
-      :unprotect | :stuck => return false
-    }
+// Does as the hint says, and returns false if it has no splice or press to make.
+fn follow(edit life: Life, hint: Hint) -> Bool {
+  life.wake()
+  match hint {
+    :splice(splice) => life.edit_tape(splice.as_edit())
+    :press(deed, _) => _ = life.play(deed)
+    :ready | :unprotect | :stuck => return false
   }
 
-  false
+  true
 }
 
-pub fn next_hint(life: Life, habit: Habit) -> Hint {
-  move = next_move(life.tape, habit.steps)
+// Whether one of the next so many moves, counting `first`, is to say that the tape is ready. Storms
+// come as they would.
+fn gets_ready(life: Life, wanted: [Deed], first: Hint, moves: Int) -> Bool {
+  var trial = copy life, move = first
+  for _ in 1..moves {
+    if not follow(edit trial, move) { break }
+    move = next_move(trial.tape, wanted)
+  }
 
-  // If the recording is hemmed in, each turn can record over what the last one was played for.
+  move == :ready
+}
+
+pub fn next_hint(life: Life, goal: Goal) -> Hint {
+  wanted = goal.steps()
+  move = next_move(life.tape, wanted)
   is_hemmed_in = life.tape.moments.any(memory => memory.is_protected)
-  if move is :record(_) and is_hemmed_in and not gets_ready(life, habit.steps, moves_ahead) {
-    return :unprotect
+  leads_nowhere = match goal {
+    // A sticker's move is only doubted if it's a press and the recording is hemmed in, since each
+    // turn can then record over what the last one was played for.
+    :sticker(_) => move is :press(_, _)
+      and is_hemmed_in
+      and not gets_ready(life, wanted, move, sticker_moves_ahead)
+    :trick(_) => not gets_ready(life, wanted, move, trick_moves_ahead)
   }
 
-  move
-}
+  if leads_nowhere {
+    return if is_hemmed_in { :unprotect } else { :stuck }
+  }
 
-// Gives a move only if following the moves would teach the trick.
-pub fn trick_hint(life: Life, trick: Trick) -> Hint {
-  var wanted: List<Deed> = [trick.cue]
-  for activity in trick.answer { wanted.push(activity) }
-  if gets_ready(life, wanted, trick_moves_ahead) { return next_move(life.tape, wanted) }
-  if life.tape.moments.any(memory => memory.is_protected) { :unprotect } else { :stuck }
+  // A sticker has to be set off to be earned, but offering a trick's cue would only end its count.
+  if move == :ready and goal is :sticker(_) { :press(wanted[0], :earn) } else { move }
 }
 
 // Tries the press on a copy, so that no reason for a count to fall is left out. At night, that's

@@ -4,6 +4,7 @@ import ./activity { Deed, all_deeds }
 import ./burst
 import ./card { Line, Metal, Refusal }
 import ./coach
+import ./hint { Goal }
 import ./mind
 import ./pet
 import ./recall
@@ -69,7 +70,7 @@ view Lesson(line: Line) {
         <button
           class="ghost small"
           aria-label="Hint for {@title}"
-          aria-pressed={coach.goal == coach.Goal.trick(line.trick)}
+          aria-pressed={coach.goal == Goal.trick(line.trick)}
           on.click={coach.choose(:trick(line.trick))}
         >
           <Icon name={icons.lightbulb}/>"Hint"
