@@ -4,9 +4,9 @@ import ./activity { Deed, Offer }
 import ./pet
 import ./recall { Run }
 import ./stage
-import ./tape { Position, Tape }
+import ./tape { Position }
+import ./thought { Cued, Thought, imagine, think }
 import ./trick { Trick }
-import ./turn
 import ./words { Chip }
 
 // Whether the owner is pointing at an offer that's still to be made.
@@ -34,53 +34,46 @@ task stop_tracing {
   @traced = none
 }
 
-// During a turn, the pet's real reasoning is shown instead.
-live imagined: Deed? = match @pointer {
+// During a turn, the pet's real reasoning is shown instead. Leave be gives no cue.
+live imagined_cue: Deed? = match @pointer {
   _ if stage.scene is :thinking(_) | :acting(_) => none
   :at(offer) => offer
   :away => @traced?.cue
 }
 
-// The tape from which the pet made its present choice, or else will make its next one.
-live tape_in_mind: Tape = match stage.scene {
-  :resting | :replaying(_) => if @imagined is none {
-    pet.life.tape
-  } else {
-    turn.play_out(pet.life.tape, @imagined)[0].tape
-  }
-  :thinking(beat) | :acting(beat) => if beat.entry.cause == :itself {
-    beat.before.tape
-  } else {
-    beat.after.tape
-  }
+live imagined: Cued? = if @imagined_cue is some(cue) { imagine(pet.life.tape, cue) } else { none }
+
+// What led the pet to its present choice, or else will lead it to its next one.
+live in_mind: Thought = match stage.scene {
+  :resting | :replaying(_) => @imagined?.thought else think(pet.life.tape)
+  :thinking(beat) | :acting(beat) =>
+    think(if beat.entry.cause == :itself { beat.before.tape } else { beat.after.tape })
 }
 
-pub live best_run: Run? = recall.best_run(@tape_in_mind)
+pub live best_run: Run? = @in_mind.run
 
 const no_match = "Nothing else on the tape is like its last moment, so it daydreams."
-const fallback = "The pet goes by the last moments that were."
+const fallback = "The pet {words.falls_back}."
 
-live has_room = pet.life.tape.next_free() is not none
-
-fn unrecorded(offer: Deed) -> Text { "A {offer.name} can't be recorded." }
+fn unrecorded(cue: Deed) -> Text { "A {words.unrecorded(cue)}." }
 
 live heading: Text = match @imagined {
-  some(offer) if @has_room => "After a {offer.name}, it would think:"
-  some(offer) => unrecorded(offer)
+  some(cued) if cued.is_recorded() => "After a {cued.cue.name}, it would think:"
+  some(cued) => unrecorded(cued.cue)
   none => "What it's thinking:"
 }
 
 fn verdict() -> Text {
   run = @best_run else return no_match
   size = run.size.with_noun("moment", "moments")
-  place = words.label(@tape_in_mind.moments[run.end])
-  ties = recall.count_ties(@tape_in_mind, run)
+  place = words.label(@in_mind.tape.moments[run.end])
+  ties = recall.count_ties(@in_mind.tape, run)
   if ties == 1 { return "The longest match is {size}, ending at {place}." }
   "{ties} runs tie at {size}. The latest ends at {place}."
 }
 
 pub view Mind() {
-  live lately = recall.last_moments(@tape_in_mind).reversed()
+  live lately = recall.last_moments(@in_mind.tape).reversed()
   live matched = @best_run?.positions() else []
 
   <div class="mind">
@@ -92,12 +85,12 @@ pub view Mind() {
       <span class="muted">"Back then"</span>
       <div class="matched"><Moments positions={@matched} matched_count={@matched.size}/></div>
       <Icon name={icons.arrow_right}/>
-      <Chip class="choice" activity={recall.decide(@tape_in_mind)}/>
+      <Chip class="choice" activity={recall.decide(@in_mind.tape)}/>
     </div>
     <div class="words">
       <p>
         <strong>{@heading}</strong>" "
-        if @imagined is not none and not @has_room { "{fallback} " }
+        if @imagined is some(cued) and not cued.is_recorded() { "{fallback} " }
         <span class="verdict">{verdict()}</span>
       </p>
       <div
@@ -113,7 +106,7 @@ pub view Mind() {
 view Moments(positions: [Position], matched_count: Int) {
   for i, position in positions key i {
     <Chip
-      activity={@tape_in_mind.moments[position].activity}
+      activity={@in_mind.tape.moments[position].activity}
       class.unmatched={i < positions.size - matched_count}
     />
   }

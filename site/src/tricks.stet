@@ -7,10 +7,10 @@ import ./coach
 import ./hint { Goal }
 import ./mind
 import ./pet
-import ./recall
 import ./ribbons { Ribbons }
+import ./tape { Position }
+import ./thought { Cued, imagine }
 import ./trick { Trick, knows }
-import ./turn
 import ./words { Chip }
 
 // Like the forecasts on the buttons, this is drawn from the saved pet, even while a turn is acted.
@@ -101,24 +101,29 @@ fn outlook(line: Line, is_known: Bool) -> Text {
 
 // Names the run of tape that the cue would bring to mind, and what came next.
 fn followed(cue: Deed) -> Text {
-  cued = turn.play_out(pet.life.tape, cue)[0]
+  cued = imagine(pet.life.tape, cue)
+  "{how_it_matches(cued)} {what_it_matches(cued)}"
+}
 
-  // The cue is recorded first, perhaps over the very moment that it would have matched.
-  replaced = cued.place.map(place => pet.life.tape.moments[place])
-  start = if cued.place is none {
-    "The {cue.name} can't be recorded, so {pet.name} goes by the last moments that were. They match"
-  } else if replaced is some(memory) and memory.activity == cue {
+fn how_it_matches(cued: Cued) -> Text {
+  if not cued.is_recorded() {
+    "The {words.unrecorded(cued.cue)}, so {pet.name} {words.falls_back}. They match"
+  } else if cued.replaced is some(memory) and memory.activity == cued.cue {
     "The cue would record over {words.label(memory)}, and match"
   } else {
     "The cue would match"
   }
+}
 
-  run = recall.best_run(cued.tape) else return "{start} nothing on the tape."
-  names = (run.positions() + [run.sequel()]).map(position => {
-    if position == cued.place { "the cue itself" } else { words.label(cued.tape.moments[position]) }
-  })
+fn what_it_matches(cued: Cued) -> Text {
+  run = cued.thought.run else return "nothing on the tape."
+  names = run.positions().map(position => name_at(cued, position))
+  "{names.join(", ")}. Next comes {name_at(cued, run.sequel())}."
+}
 
-  "{start} {names[..run.size].join(", ")}. Next comes {names[run.size]}."
+fn name_at(cued: Cued, position: Position) -> Text {
+  if position == cued.place { return "the cue itself" }
+  words.label(cued.thought.tape.moments[position])
 }
 
 view Steps(trick: Trick) {

@@ -1,6 +1,6 @@
 // What the page calls each activity, and how it's pictured. Its color is in style.css.
 import icons { Icon }
-import ./activity { Activity, Offer }
+import ./activity { Activity, Deed, Offer }
 import ./tape { Memory }
 import ./trick { Trick }
 
@@ -51,6 +51,10 @@ pub table character(activity: Activity) -> Str {
 pub fn label(memory: Memory) -> Text {
   if memory.number > 0 { "{memory.activity.name} #{memory.number}" } else { "blank tape" }
 }
+
+// The card and the pet's reasoning both say these, of a cue on a tape that's all protected.
+pub fn unrecorded(cue: Deed) -> Text { "{cue.name} can't be recorded" }
+pub const falls_back = "goes by the last moments that were"
 
 pub fn title(trick: Trick) -> Text {
   "{trick.cue.name} → {trick.answer.map(activity => activity.name).join(", ")}"
