@@ -36,9 +36,6 @@
 .desk > header p { color: var(--muted-foreground) }
 .controls { display: flex; align-self: center; gap: 2px; margin-left: auto }
 
-/* A label that changes stays as wide as its widest, so that its row wraps the same way for both. */
-[data-widest]::after { content: attr(data-widest); display: block; height: 0; visibility: hidden }
-
 main { display: grid; grid-template-columns: minmax(0, 1.3fr) minmax(0, 1fr); gap: 16px 20px }
 
 .panel {

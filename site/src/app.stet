@@ -14,6 +14,7 @@ import ./offers { Offers }
 import ./pet
 import ./room
 import ./sound
+import ./spacer { Spacer }
 import ./stage
 import ./take_back { TakeBack }
 import ./tools { Workbench }
@@ -69,7 +70,9 @@ view Masthead() {
         on.click={if stage.replay.running { stage.skip() } else { stage.replay() }}
       >
         if stage.replay.running {
-          <Icon name={icons.square}/><span data-widest="Play the tape">"Stop"</span>
+          // The header wraps the same way for both labels.
+          <Icon name={icons.square}/>
+          <span class="steady"><span>"Stop"</span><Spacer words="Play the tape"/></span>
         } else {
           <Icon name={icons.play}/>"Play the tape"
         }

@@ -102,7 +102,7 @@ pub fn undo() {
 }
 
 pub fn advice() -> Text {
-  stretch = @selection else return forecast()
+  stretch = @selection else return advice_with_no_selection()
   if @is_cut {
     return "Cut. Now choose the moment that it should come after."
   }
@@ -114,18 +114,18 @@ pub fn advice() -> Text {
   "Selected {stretch.size().with_noun("moment", "moments")}."
 }
 
-fn forecast() -> Text {
+fn advice_with_no_selection() -> Text {
   count = stage.shown.at_risk().size
   if count == 0 {
     return "The whole tape is protected, so nothing new can be recorded."
   }
 
-  warning(stage.shown.is_night(), count)
+  advice_on_stripes(stage.shown.is_night(), count)
 }
 
-pub fn longest_advice() -> Text { warning(false, moments_per_day) }
+pub fn longest_advice() -> Text { advice_on_stripes(is_night: false, count: moments_per_day) }
 
-fn warning(is_night: Bool, count: Int) -> Text {
+fn advice_on_stripes(is_night: Bool, count: Int) -> Text {
   day = if is_night { "Tomorrow" } else { "The rest of today" }
   "{day} will record over {count.with_noun("moment", "moments")}. Pick a moment to work on it, or drag it to splice."
 }

@@ -3,6 +3,7 @@ import icons { Icon }
 import ./life { Entry }
 import ./pet
 import ./room
+import ./spacer { Spacer }
 import ./stage
 import ./tape { Position }
 import ./turn { moments_per_turn }
@@ -10,8 +11,11 @@ import ./words { Chip }
 
 pub view Diary() {
   <div class="diary">
-    <h2 data-widest="Night {stage.shown.day}">
-      if room.is_dark { "Night {stage.shown.day}" } else { "Day {stage.shown.day}" }
+    <h2 class="steady">
+      <span>
+        if room.is_dark { "Night {stage.shown.day}" } else { "Day {stage.shown.day}" }
+      </span>
+      <Spacer words="Night {stage.shown.day}"/>
     </h2>
     <ol aria-label="Today's turns">
       for number in 0..life.turns_per_day {
@@ -36,7 +40,7 @@ view Slot(index: Int) {
 }
 
 pub view Narration() {
-  <div class="narration">
+  <div class="narration steady">
     <p role="status">
       match stage.scene {
         :resting => if pet.life.is_night() {
@@ -58,8 +62,8 @@ pub view Narration() {
         <Icon name={icons.fast_forward}/>"Skip"
       </button>
     }
-    <p class="spacer wake" aria-hidden="true">{at_night(true)}</p>
-    <p class="spacer skip" aria-hidden="true">{longest_story()}</p>
+    <Spacer class="beside wake" words={at_night(is_stormy: true)}/>
+    <Spacer class="beside skip" words={longest_story()}/>
   </div>
 }
 
@@ -81,6 +85,7 @@ fn at_night(is_stormy: Bool) -> Text {
   "Time for the pencil. Choose what to keep, and what to record over. {weather}"
 }
 
+// It's about a fright, since "gets a fright" is the longest thing that the pet does.
 fn longest_story() -> Text {
   story_of(Entry { activity: :fright, cause: :itself }, is_odd: true, place: none)
 }

@@ -16,13 +16,7 @@
 .unmatched { opacity: 0.4 }
 .choice { outline: 2px solid var(--foreground); outline-offset: 1px }
 strong { display: block }
-
-/* There's room for the longest words, so that pointing at an offer doesn't move it. */
-.words { display: grid; align-items: center }
-.words > * { grid-area: 1 / 1 }
-.spacer { visibility: hidden }
-.spacer::before { content: attr(data-heading); display: block; font-weight: 700 }
-.spacer::after { content: attr(data-verdict) }
+.words { align-items: center }
 
 @media (max-width: 480px), (901px <= width <= 1100px) {
   .mind { flex-direction: column; align-items: start; min-height: 136px }

@@ -3,6 +3,7 @@ import icons { Icon }
 import ./activity { Deed, Offer }
 import ./pet
 import ./recall { Run }
+import ./spacer { Spacer }
 import ./stage
 import ./tape { Position }
 import ./thought { Cued, Thought, imagine, think }
@@ -87,17 +88,15 @@ pub view Mind() {
       <Icon name={icons.arrow_right}/>
       <Chip class="choice" activity={recall.decide(@in_mind.tape)}/>
     </div>
-    <div class="words">
+    // The words are longest on a tape that's all protected, when nothing matches. With room for
+    // those, pointing at an offer doesn't move it.
+    <div class="words steady">
       <p>
         <strong>{@heading}</strong>" "
         if @imagined is some(cued) and not cued.is_recorded() { "{fallback} " }
         <span class="verdict">{verdict()}</span>
       </p>
-      <div
-        class="spacer"
-        data-heading={unrecorded(:cuddle)}
-        data-verdict="{fallback} {no_match}"
-      ></div>
+      <Spacer heading={unrecorded(words.widest_deed)} words="{fallback} {no_match}"/>
     </div>
   </div>
 }

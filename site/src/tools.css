@@ -7,8 +7,4 @@
 .tools button[aria-pressed="true"]:enabled { color: var(--primary-foreground); background: var(--primary) }
 .tools { display: flex; flex-wrap: wrap; gap: 6px }
 
-/* Any advice takes the room of the longest, so that the tape doesn't jump under a finger. */
-.advice-box { display: grid }
-.advice-box p { grid-area: 1 / 1 }
-.advice-spacer { visibility: hidden }
 @media (max-width: 1000px) { .advice-box { width: 100% } }

@@ -5,15 +5,17 @@ import ./burst
 import ./coach { Coach }
 import ./edits
 import ./pet
+import ./spacer { Spacer }
 import ./strip { Legend, Strip }
 
 pub view Workbench() {
   <section id="workbench" class="panel workbench" aria-label="Workbench">
     <div class="top">
       <h2>"The tape, unrolled"</h2>
-      <div class="advice-box">
+      // Any advice takes the room of the longest, so that the tape doesn't jump under a finger.
+      <div class="advice-box steady">
         <p class="advice" aria-live="polite">{bench.advice()}</p>
-        <p class="advice-spacer" aria-hidden="true">{bench.longest_advice()}</p>
+        <Spacer words={bench.longest_advice()}/>
       </div>
     </div>
     <Strip/>

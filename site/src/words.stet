@@ -47,6 +47,9 @@ pub table character(activity: Activity) -> Str {
   :daydream => "a dreamer"
 }
 
+// The deed whose name takes the most room. "fright" has as many letters, but narrower ones.
+pub const widest_deed: Deed = :cuddle
+
 // Blank tape was never recorded, so it has no number worth showing.
 pub fn label(memory: Memory) -> Text {
   if memory.number > 0 { "{memory.activity.name} #{memory.number}" } else { "blank tape" }
