@@ -11,8 +11,10 @@ import ./trick
 
 with test_tabs
 
+// This is README.md's "Your first odd habit".
 test "a new owner who does as the hints say gets the first sticker" {
   tab = open_page()
+  expect tab.texts(moment(15)) == ["16"] and tab.texts(moment(18)) == ["19"]
   expect tab.is_visible("Splice bath #16 in after dance #19.")
     and cells(tab, ":has(.hinted)") == [15, 18]
   tab.click(moment(15))
@@ -20,7 +22,11 @@ test "a new owner who does as the hints say gets the first sticker" {
   tab.click(moment(18))
   expect tab.is_visible("The tape is ready. Press Dance.")
   tab.click(css(".offer.hinted"))
-  wait(10s)
+  expect tab.is_visible("Miso dances, thanks to you.")
+  wait(3s)
+  expect tab.is_visible("Miso takes a bath. It's an odd habit, from a join in the tape.")
+  expect tab.is_visible("New sticker: Disco bath!")
+  wait(7s)
   expect tab.is_visible("1 of 12 stickers.") and tab.count(css(".coach")) == 0
 }
 
