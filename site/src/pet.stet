@@ -1,7 +1,8 @@
 // The pet that this browser keeps, and everything that its owner can do to it.
 //
-// A change can end three things, and each function here names those that it does: the acting
-// (`stage`), the edits that Undo has (`edits`) and the chance to take back a press (`chance`).
+// A change can end three things. Every change ends the chance to take back a press (`chance`). If
+// it also ends the acting (`stage`), or forgets the edits that Undo has (`edits`), its function
+// says so.
 import storage
 import widgets/toasts
 import ./activity { Offer }
